@@ -1,0 +1,148 @@
+// The guest book: who sleeps in each room, and when they get up.
+import random { Rng }
+import ./clues { Clues, Luggage, Remark, Trade }
+import ./hotel { Room, Time, room_count, ticks_per_minute }
+import ./shoes { Mud, ShoeSize, Shoes, Style, Wear, largest_size, smallest_size }
+
+// The book has a page for each shoe size.
+const page_count = largest_size - smallest_size + 1
+pub const guests_per_page = room_count / page_count
+
+// When the early risers first peek out, in minutes after five.
+const call_minutes = [15, 25, 34, 43, 51, 59, 66, 73, 80, 86, 92, 98]
+
+const names: [Str; room_count] = [
+  "Mrs Abernathy", "Mr Applegarth", "Miss Banerjee", "Mr Blenkinsop", "Mrs Bramble",
+  "Mr Castellano", "Miss Chen", "Mr Crumb", "Mme Delacroix", "Mr Dimmock",
+  "Miss Eccles", "Mr Farouk", "Mrs Fenwick", "Mr Gudgeon", "Miss Halloran",
+  "Mr Hobday", "Mrs Ibsen", "Mr Jellicoe", "Miss Kowalski", "Mr Larkspur",
+  "Mrs Lumley", "Mr MacTavish", "Miss Marchant", "Mr Nakamura", "Mrs Nettle",
+  "Mr Okafor", "Miss Pargeter", "Mr Pettifer", "Mrs Quill", "Mr Rasmussen",
+  "Miss Rook", "Mr Snodgrass", "Mrs Thimble", "Mr Tuckwell", "Miss Umber",
+  "Mr Valdez", "Mrs Winterton", "Mr Wren", "Miss Yardley", "Mr Zielinski",
+]
+
+// A pair is known by its owner's room, which gives every pair exactly one owner.
+pub data Pair { owner: Room }
+
+pub data EarlyCall { time: Time, has_train: Bool }
+
+// A guest with no early call sleeps until the breakfast gong.
+pub data Guest { name: Text, clues: Clues, call: EarlyCall? }
+
+pub type Book { pub readonly guests: List<Guest> }
+  claim @guests.size == room_count
+  // No two guests' clues describe the same shoes.
+  claim every a in 0..@guests.size {
+    every b in 0..a { @guests[a].clues.shoes() != @guests[b].clues.shoes() }
+  }
+
+// The unused clues for one page. They cover just two styles, two kinds of wear and two of mud, so
+// that the guests on a page are easy to mix up.
+type Deck { size: ShoeSize, luggage: List<Luggage>, trades: List<Trade>, remarks: List<Remark> }
+
+fn Deck.new(size: ShoeSize, edit rng: Rng) -> Deck {
+  styles = rng.sample(Style.all, 2)
+  wears = rng.sample(Wear.all, 2)
+  muds = rng.sample(Mud.all, 2)
+  Deck {
+    size,
+    luggage: Luggage.all.filter(luggage => styles.has(luggage.style)),
+    trades: Trade.all.filter(trade => wears.has(trade.wear)),
+    remarks: Remark.all.filter(remark => muds.has(remark.mud)),
+  }
+}
+
+// Of a deck's eight possible pairs, four have any one trait, and each trait has four wordings. So
+// there are always clues left for a pair that hasn't been dealt.
+fn Deck.deal(edit self, others: [Guest], edit rng: Rng) -> Clues {
+  claim every other in others { other.clues.shoes() != result.shoes() }
+
+  loop {
+    dealt = Clues {
+      size: @size,
+      luggage: rng.choice(@luggage) else panic("a page used up its luggage"),
+      trade: rng.choice(@trades) else panic("a page used up its trades"),
+      remark: rng.choice(@remarks) else panic("a page used up its remarks"),
+    }
+
+    if others.any(other => other.clues.shoes() == dealt.shoes()) { continue }
+
+    @luggage.retain(luggage => luggage != dealt.luggage)
+    @trades.retain(trade => trade != dealt.trade)
+    @remarks.retain(remark => remark != dealt.remark)
+    return dealt
+  }
+}
+
+// The call of the guest who is this far down the order of rising.
+fn early_call(rank: Size) -> EarlyCall? {
+  EarlyCall { time: (try call_minutes.get(rank)) * ticks_per_minute, has_train: rank % 2 == 1 }
+}
+
+fn shuffled_rooms(edit rng: Rng) -> List<Int> {
+  var rooms = List.filled_by(room_count, room => room)
+  rng.shuffle(edit rooms)
+  rooms
+}
+
+pub fn Book.new(edit rng: Rng) -> Book {
+  var decks = List<Deck>(), guests = List<Guest>()
+  for size in smallest_size..=largest_size { decks.push(Deck.new(size, edit rng)) }
+
+  name_ranks = shuffled_rooms(edit rng)
+  size_ranks = shuffled_rooms(edit rng)
+  rising_ranks = shuffled_rooms(edit rng)
+  for room in 0..room_count {
+    invariant guests.size == room
+    invariant every a in 0..guests.size {
+      every b in 0..a { guests[a].clues.shoes() != guests[b].clues.shoes() }
+    }
+
+    dealt = decks[size_ranks[room] / guests_per_page].deal(guests, edit rng)
+    guests.push(Guest {
+      name: names[name_ranks[room]],
+      clues: dealt,
+      call: early_call(rising_ranks[room]),
+    })
+  }
+
+  Book { guests }
+}
+
+pub fn Book.shoes(self, pair: Pair) -> Shoes {
+  // The clues of the owner match this pair, and nobody else's do.
+  claim every room, guest in @guests { (guest.clues.shoes() == result) == (room == pair.owner) }
+
+  @guests[pair.owner].clues.shoes()
+}
+
+// Whether the guest in this room would take this pair for their own.
+pub fn Book.accepts(self, room: Room, pair: Pair) -> Bool {
+  claim if pair.owner == room { result }
+
+  @shoes(pair).passes_for(@guests[room].clues.shoes())
+}
+
+pub fn Book.rooms_where(self, is_wanted: fn(Guest) -> Bool) -> List<Room> {
+  var rooms = List<Room>()
+  for room in 0..room_count {
+    if is_wanted(@guests[room]) { rooms.push(room) }
+  }
+
+  rooms
+}
+
+pub fn Book.page(self, size: ShoeSize) -> List<Room> {
+  @rooms_where(guest => guest.clues.size == size)
+}
+
+// The early risers, earliest first.
+pub fn Book.calls(self) -> List<(Room, EarlyCall)> {
+  var calls = List<(Room, EarlyCall)>()
+  for room in 0..room_count {
+    if @guests[room].call is some(call) { calls.push((room, call)) }
+  }
+
+  calls.sorted_by(((_, call)) => call.time)
+}
