@@ -1,0 +1,55 @@
+// When guests open their doors, and what they make of what's outside.
+import ./book { Book, Guest, Pair }
+import ./hotel { Room, Time, gong_time, ticks_per_minute }
+
+const time_between_peeks = 10 * ticks_per_minute
+
+pub type Reaction =
+  | rings_desk       // The mat is empty.
+  | approves(Pair)   // They accept the pair, and go back in to dress.
+  | wears(Pair)      // They accept it, and leave in it.
+  | grumbles(Pair)   // They reject it, but there's still time to put that right.
+  | complains(Pair)  // They reject it, and are kept waiting.
+
+pub data Peek { time: Time, room: Room, reaction: Reaction }
+
+pub fn Peek.is_complaint(self) -> Bool { @reaction is :rings_desk | :complains(_) }
+
+// The first time after `now` that a guest who hasn't left will look out. Everyone does at the gong.
+pub fn next_time(guest: Guest, now: Time) -> Time {
+  claim if now < gong_time { result > now }
+
+  call = guest.call else return gong_time
+  if now < call.time { return call.time }
+  min(now + time_between_peeks - (now - call.time) % time_between_peeks, gong_time)
+}
+
+fn is_dressed(guest: Guest, now: Time) -> Bool {
+  now == gong_time or (guest.call is some(call) and (call.has_train or now > call.time))
+}
+
+pub fn reaction(guest_book: Book, room: Room, found: Pair?, now: Time) -> Reaction {
+  claim (result is :rings_desk) == (found is none)
+  claim if result is :approves(pair) | :wears(pair) | :grumbles(pair) | :complains(pair) {
+    found == pair
+  }
+
+  // Size and style alone decide whether a pair is accepted.
+  claim if found is some(pair) {
+    own = guest_book.guests[room].clues
+    other = guest_book.guests[pair.owner].clues
+    (result is :approves(_) | :wears(_))
+      == (own.size == other.size and own.luggage.style == other.luggage.style)
+  }
+
+  // At the gong, everyone either leaves in shoes or has a complaint.
+  claim if now == gong_time { result is :wears(_) | :complains(_) | :rings_desk }
+
+  offered = found else return :rings_desk
+  match (guest_book.accepts(room, offered), is_dressed(guest_book.guests[room], now)) {
+    (true, true) => :wears(offered)
+    (true, false) => :approves(offered)
+    (false, true) => :complains(offered)
+    (false, false) => :grumbles(offered)
+  }
+}
