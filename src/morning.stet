@@ -1,0 +1,121 @@
+// One morning, from five o'clock to the gong. Time passes only when the porter does something.
+import random { Rng }
+import ./book { Book, Pair }
+import ./hotel { Direction, Room, Spot, Time, gong_time, room_count }
+import ./peek { Peek }
+import ./whereabouts { Hand, Whereabouts }
+
+const foot_of_main_stairs = Spot { floor: 0, position: 6 }
+const muddling_exchanges = 400
+
+pub type Morning {
+  pub readonly book: Book,
+  pub readonly pairs: Whereabouts,
+  pub readonly porter: Spot = foot_of_main_stairs,
+  pub readonly now: Time = 0,
+  pub readonly peeks: List<Peek> = [],
+}
+  // Nobody is wearing a pair of the wrong size or style.
+  claim every owner in 0..room_count {
+    if @pairs.places[owner] is :feet(wearer) { @book.accepts(wearer, Pair { owner }) }
+  }
+
+pub fn Morning.new(seed: Int) -> Morning {
+  claim result.pairs.is_muddled()
+
+  var rng = random.new(seed)
+  guest_book = Book.new(edit rng)
+  Morning { pairs: muddled_pairs(guest_book, edit rng), book: guest_book }
+}
+
+fn muddled_pairs(guest_book: Book, edit rng: Rng) -> Whereabouts {
+  claim result.is_muddled()
+
+  var pairs = Whereabouts.new()
+  for _ in 0..muddling_exchanges {
+    invariant pairs.is_muddled()
+
+    pairs.muddle(rng.below(room_count), rng.below(room_count))
+  }
+
+  // Chance alone would seldom leave an early riser a plausible pair, so try to for every third.
+  for rank, (room, _) in guest_book.calls() {
+    invariant pairs.is_muddled()
+
+    if rank % 3 == 2
+        and lookalike(guest_book, room) is some(pair)
+        and pairs.places[pair.owner] is :mat(other) {
+      pairs.muddle(room, other)
+    }
+  }
+
+  pairs
+}
+
+// Someone else's pair that this room's guest would accept.
+fn lookalike(guest_book: Book, room: Room) -> Pair? {
+  for owner in 0..room_count {
+    if owner != room and guest_book.accepts(room, Pair { owner }) { return Pair { owner } }
+  }
+
+  none
+}
+
+pub fn Morning.is_over(self) -> Bool { @now == gong_time }
+
+// Returns none once the guest has left.
+pub fn Morning.next_peek(self, room: Room) -> Time? {
+  if @pairs.pair_at(:feet(room)) is not none { return none }
+  peek.next_time(@book.guests[room], @now)
+}
+
+// Walking into a wall takes no time.
+pub fn Morning.walk(edit self, direction: Direction) {
+  if @is_over() { return }
+  @porter = @porter.neighbor(direction) else return
+  @wait(direction.ticks)
+}
+
+// Puts down what this hand holds, and picks up what was on the mat. If that moves nothing, it takes
+// no time.
+pub fn Morning.use_hand(edit self, hand: Hand) {
+  room = @porter.room() else return
+  if @is_over() or (@pairs.pair_at(:hand(hand)) is none and @pairs.pair_at(:mat(room)) is none) {
+    return
+  }
+
+  @pairs.exchange(:hand(hand), :mat(room))
+  @wait(1)
+}
+
+// Lets time pass, as far as the gong.
+pub fn Morning.wait(edit self, ticks: Size) {
+  for _ in 0..ticks {
+    if @is_over() { return }
+    soon = @now + 1
+    for room in 0..room_count {
+      if @next_peek(room) == soon { @open_door(room, soon) }
+    }
+
+    @now = soon
+  }
+}
+
+fn Morning.open_door(edit self, room: Room, time: Time) {
+  proved require @pairs.pair_at(:feet(room)) is none
+
+  // The peek is recorded, and it's a ring at the desk just when the mat was empty.
+  claim @peeks.size == old @peeks.size + 1 and @peeks[..old @peeks.size] == old @peeks
+  claim @peeks.last() is some(last)
+    and last.room == room
+    and (last.reaction is :rings_desk) == not (old @pairs).places.has(:mat(room))
+
+  // A guest can only move the pair on their own mat, and only to their own feet.
+  claim every owner, was in (old @pairs).places {
+    @pairs.places[owner] == was or (was == :mat(room) and @pairs.places[owner] == :feet(room))
+  }
+
+  reaction = peek.reaction(@book, room, @pairs.pair_at(:mat(room)), time)
+  if reaction is :wears(_) { @pairs.exchange(:mat(room), :feet(room)) }
+  @peeks.push(Peek { time, room, reaction })
+}
