@@ -1,0 +1,81 @@
+// The manager's list of swaps and complaints.
+import ./book { Book, Pair }
+import ./hotel { Room, clock_face, door_number, room_count }
+import ./morning { Morning }
+import ./peek { Peek }
+
+// A guest who left in someone else's shoes.
+pub data Swap { wearer: Room, pair: Pair }
+
+pub data Report { in_own_shoes: Size, swaps: List<Swap>, complaints: List<Peek> }
+
+pub fn Report.new(today: Morning) -> Report {
+  claim every listed in result.swaps { is_swap(today, listed) }
+  claim every other: Swap {
+    if is_swap(today, other) { result.swaps.has(other) }
+  }
+
+  claim result.complaints
+    == today.peeks.filter(seen => seen.reaction is :rings_desk | :complains(_))
+
+  var in_own_shoes: Size = 0, swaps = List<Swap>()
+  for owner in 0..room_count {
+    invariant every listed in swaps { is_swap(today, listed) }
+    invariant every other: Swap {
+      if other.pair.owner < owner and is_swap(today, other) { swaps.has(other) }
+    }
+
+    :feet(wearer) = today.pairs.places[owner] else continue
+    if wearer == owner {
+      in_own_shoes += 1
+    } else {
+      swaps.push(Swap { wearer, pair: Pair { owner } })
+    }
+  }
+
+  Report { in_own_shoes, swaps, complaints: today.peeks.filter(seen => seen.is_complaint()) }
+}
+
+spec fn is_swap(today: Morning, listed: Swap) -> Bool {
+  listed.wearer != listed.pair.owner
+    and today.pairs.places[listed.pair.owner] == :feet(listed.wearer)
+}
+
+pub fn Report.tally(self) -> Text {
+  "{@swaps.size.with_noun("swap", "swaps")}, {@complaints.size.with_noun("complaint", "complaints")}"
+}
+
+pub fn Report.verdict(self) -> Str { verdict_on(room_count - @in_own_shoes, @complaints.size) }
+
+table verdict_on(wronged_guests: Int, complaints: Int) -> Str {
+  0       | 0 => "A quiet night, I take it? Splendid. Do go to bed."
+  0       | _ => "They all got their own in the end. We'll say no more about it."
+  1..=4   | _ => "These things happen in the best hotels. Not twice, though."
+  5..=15  | _ => "The postage on all this will come out of your wages."
+  16..=30 | _ => "I have seen the breakfast room. You are on pots from now on."
+  _       | _ => "Leave your cap at the desk. If it is your cap."
+}
+
+pub fn guest_label(guest_book: Book, room: Room) -> Text {
+  "{guest_book.guests[room].name} ({door_number(room)})"
+}
+
+pub fn Swap.line(self, guest_book: Book) -> Text {
+  owner = guest_label(guest_book, @pair.owner)
+  style = guest_book.shoes(@pair).style
+  "{guest_label(guest_book, @wearer)} left in the {style.words} of {owner}."
+}
+
+// This is shown during play too, so it mustn't give away whose pair a guest has accepted.
+pub fn peek_line(guest_book: Book, seen: Peek) -> Text {
+  own = guest_book.guests[seen.room].clues.shoes().at_a_glance()
+  deed: Text = match seen.reaction {
+    :rings_desk => "rings the desk: \"My mat is empty!\""
+    :approves(_) => "nods at the {own}, and goes to dress."
+    :wears(_) => "walks off in the {own}."
+    :grumbles(_) => "grumbles: \"Mine are {own}.\""
+    :complains(pair) => "complains of a stranger's {guest_book.shoes(pair).at_a_glance()}."
+  }
+
+  "{clock_face(seen.time)} {guest_label(guest_book, seen.room)} {deed}"
+}

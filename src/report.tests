@@ -1,0 +1,95 @@
+import ./errands
+import ./hotel { Direction, gong_time }
+import ./whereabouts { Hand }
+
+test "a swap is listed, and so is the complaint of the guest it leaves shoeless" {
+  var today = Morning.new(1)
+  today.wait(gong_time)
+  outcome = Report.new(today)
+  expect outcome.tally() == "6 swaps, 84 complaints" and outcome.in_own_shoes == 0
+  expect outcome.verdict().starts_with("Leave your cap")
+
+  first = outcome.swaps[0]
+  expect first.line(today.book) == "Mr Larkspur (207) left in the bed slippers of Mrs Quill (104)."
+
+  owners = outcome.complaints.filter(seen => seen.room == first.pair.owner)
+  expect owners.map(seen => peek_line(today.book, seen))
+    == ["7:00 Mrs Quill (104) complains of a stranger's size 8 dancing shoes."]
+}
+
+type Pause = Int where 0 <= it <= 40
+type Move = walk(Direction) | visit(Room, Hand) | pause(Pause)
+
+// Works the list out from the rules, given which pair (by its owner) was on each mat at each tick.
+fn plain_list(
+  guest_book: Book,
+  mats_by_tick: [List<Int?>],
+) -> (List<(Int, Int)>, List<(Int, Int)>) {
+  var swaps = List<(Int, Int)>(), complaints = List<(Int, Int)>()
+  for room, guest in guest_book.guests {
+    var time: Int = guest.call?.time else 360, is_dressed = guest.call?.has_train else true
+    loop {
+      if mats_by_tick[time - 1][room] is some(owner) {
+        found = guest_book.guests[owner].clues
+        fits = found.size == guest.clues.size and found.luggage.style == guest.clues.luggage.style
+        if is_dressed and fits {
+          if owner != room { swaps.push((owner, room)) }
+          break
+        }
+
+        if is_dressed { complaints.push((time, room)) }
+      } else {
+        complaints.push((time, room))
+      }
+
+      if time == 360 { break }
+      (time, is_dressed) = (min(time + 30, 360), true)
+    }
+  }
+
+  (swaps.sorted(), complaints.sorted())
+}
+
+// Records the mats for the ticks that one action took. A pair that was put on during it was on its
+// wearer's mat until then.
+fn record(edit mats_by_tick: List<List<Int?>>, before: Morning, after: Morning) {
+  var mats = List<Int?>.filled(room_count, none)
+  for owner, place in after.pairs.places {
+    if place is :mat(room) { mats[room] = owner }
+    if place is :feet(room) and before.pairs.places[owner] != place { mats[room] = owner }
+  }
+
+  mats_by_tick.grow_to(after.now, mats)
+}
+
+fn act(edit today: Morning, edit mats_by_tick: List<List<Int?>>, action: fn(edit Morning)) {
+  before = today
+  action(edit today)
+  record(edit mats_by_tick, before, today)
+}
+
+test "whatever the porter does, the list matches a plain reading of the rules" (
+  seed: u32,
+  moves: List<Move>,
+) {
+  var today = Morning.new(seed), mats = List<List<Int?>>()
+  for move in moves {
+    match move {
+      :walk(direction) => act(edit today, edit mats, (edit day) => day.walk(direction))
+      :pause(ticks) => act(edit today, edit mats, (edit day) => day.wait(ticks))
+      :visit(room, hand) => {
+        for direction in errands.route(today.porter, room) {
+          act(edit today, edit mats, (edit day) => day.walk(direction))
+        }
+
+        act(edit today, edit mats, (edit day) => day.use_hand(hand))
+      }
+    }
+  }
+
+  act(edit today, edit mats, (edit day) => day.wait(gong_time))
+  outcome = Report.new(today)
+  (swaps, complaints) = plain_list(today.book, mats)
+  expect outcome.swaps.map(listed => (Int(listed.pair.owner), Int(listed.wearer))) == swaps
+  expect outcome.complaints.map(seen => (Int(seen.time), Int(seen.room))) == complaints
+}
