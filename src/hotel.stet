@@ -9,7 +9,7 @@ pub const corridor_length = 13
 const stairs_spacing = 6
 
 // Time is counted in ticks from five o'clock. The porter passes one door in a tick.
-pub const ticks_per_minute = 3
+pub const ticks_per_minute = 4
 pub const gong_time = 120 * ticks_per_minute
 
 pub type Time = Int where 0 <= it <= gong_time

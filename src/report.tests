@@ -27,7 +27,7 @@ fn plain_list(
 ) -> (List<(Int, Int)>, List<(Int, Int)>) {
   var swaps = List<(Int, Int)>(), complaints = List<(Int, Int)>()
   for room, guest in guest_book.guests {
-    var time: Int = guest.call?.time else 360, is_dressed = guest.call?.has_train else true
+    var time: Int = guest.call?.time else 480, is_dressed = guest.call?.has_train else true
     loop {
       if mats_by_tick[time - 1][room] is some(owner) {
         found = guest_book.guests[owner].clues
@@ -42,8 +42,8 @@ fn plain_list(
         complaints.push((time, room))
       }
 
-      if time == 360 { break }
-      (time, is_dressed) = (min(time + 30, 360), true)
+      if time == 480 { break }
+      (time, is_dressed) = (min(time + 40, 480), true)
     }
   }
 

@@ -1,0 +1,104 @@
+// Plays whole mornings, to check that the clock is tight but fair.
+import ./book { Pair }
+import ./errands { go, route }
+import ./hotel { Room, gong_time, room_count, ticks_per_minute }
+import ./morning { Morning }
+import ./report { Report }
+import ./whereabouts { Hand }
+
+// Like a player, he sees size and style from afar, but knows an owner only from standing at the
+// mat.
+type Porter { today: Morning, examined: Set<Pair> = Set() }
+
+fn Porter.distance(self, room: Room) -> Int {
+  route(@today.porter, room).sum(direction => direction.ticks)
+}
+
+fn Porter.held(self, hand: Hand) -> Pair? { @today.pairs.pair_at(:hand(hand)) }
+
+fn Porter.is_pending(self, room: Room) -> Bool {
+  place = @today.pairs.places[room]
+  place != :mat(room) and place is not :feet(_)
+}
+
+fn Porter.nearest_mat(self, is_wanted: fn(Room, Pair) -> Bool) -> Room? {
+  var rooms = List<Room>()
+  for room in 0..room_count {
+    if @today.pairs.pair_at(:mat(room)) is some(pair) and is_wanted(room, pair) { rooms.push(room) }
+  }
+
+  rooms.min_by(room => @distance(room))
+}
+
+fn Porter.use_at(edit self, room: Room, hand: Hand) {
+  go(edit @today, room)
+  @today.use_hand(hand)
+}
+
+// Delivers this guest's pair if he has it, or else tries the nearest mat that might.
+fn Porter.hurry_for(edit self, room: Room) {
+  own = Pair { owner: room }
+  if Hand.all.first_where(hand => @held(hand) == own) is some(hand) { return @use_at(room, hand) }
+
+  mat = @nearest_mat((at, pair) => {
+    @today.book.accepts(room, pair)
+      and pair.owner != at
+      and (pair == own or not @examined.has(pair))
+  }) else panic("a pending pair is on no mat")
+
+  go(edit @today, mat)
+  found = @today.pairs.pair_at(:mat(mat)) else return
+  @examined.add(found)
+  if found == own {
+    @today.use_hand(if @held(:left) is none { :right } else { :left })
+  }
+}
+
+fn Porter.do_nearest_job(edit self) -> Bool {
+  if Hand.all.first_where(hand => @held(hand) is none) is some(free) {
+    safe_mat =
+      @nearest_mat((room, pair) => pair.owner != room and @today.book.guests[room].call is none)
+    if safe_mat is some(room) {
+      @use_at(room, free)
+      return true
+    }
+  }
+
+  deliveries = Hand.all.filter_map(hand => @held(hand).map(pair => (pair.owner, hand)))
+  (door, full) = deliveries.min_by(((room, _)) => @distance(room)) else return false
+  @use_at(door, full)
+  true
+}
+
+// He drops everything for an early riser whose call is within `foresight` minutes.
+fn play(seed: Int, foresight: Int?) -> Report {
+  var porter = Porter { today: Morning.new(seed) }
+  while not porter.today.is_over() {
+    urgent = porter.today.book.calls().first_where(((room, call)) => {
+      foresight is some(minutes)
+        and porter.is_pending(room)
+        and call.time - porter.today.now <= minutes * ticks_per_minute
+    })
+
+    if urgent is some((room, _)) {
+      porter.hurry_for(room)
+    } else if not porter.do_nearest_job() {
+      porter.today.wait(gong_time)
+    }
+  }
+
+  Report.new(porter.today)
+}
+
+fn spotless_of_a_hundred(foresight: Int?) -> Int {
+  outcomes = List.filled_by(100, seed => play(seed, foresight))
+  outcomes.count(outcome => outcome.in_own_shoes == 40 and outcome.complaints.is_empty())
+}
+
+test "a porter who thinks ten minutes ahead has a spotless morning" {
+  expect spotless_of_a_hundred(10) == 100
+}
+
+test "a porter who ignores the early risers hardly ever does" {
+  expect spotless_of_a_hundred(none) <= 5
+}
