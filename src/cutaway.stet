@@ -1,0 +1,97 @@
+// Draws the hotel with its front wall taken off.
+import extra/tui { Frame, Style }
+import ./app { App }
+import ./hotel {
+  Room, Spot, corridor_length, door_number, floor_count, gong_time, ticks_per_minute,
+}
+import ./look
+import ./morning { Morning }
+
+const width = 80
+const room_width = 7
+const stairs_width = 3
+const warning_ticks = 10 * ticks_per_minute
+
+const wall = Style { color: :numbered(250), background: :numbered(236) }
+const carpet = Style { color: :numbered(250), background: :numbered(52) }
+const shut_door = Style { color: :numbered(230), background: :numbered(94) }
+const lit_door = Style { color: :numbered(16), background: :numbered(221), bold: true }
+const dark_door = Style { color: :numbered(243), background: :numbered(233) }
+
+table Door    | style: Style | mark: Str {
+  quiet       | shut_door    | " "
+  early_riser | shut_door    | "z"
+  stirring    | lit_door     | "!"
+  ajar        | lit_door     | "☺"
+  vacated     | dark_door    | " "
+}
+
+// A tall picture has a roof, and doors that are two rows high.
+pub fn height(is_tall: Bool) -> Size {
+  if is_tall { 3 * floor_count + 1 } else { 2 * floor_count }
+}
+
+pub fn draw(edit frame: Frame, state: App, is_tall: Bool) {
+  storey = if is_tall { 3 } else { 2 }
+  if is_tall { draw_roof(edit frame) }
+
+  for floor in 0..floor_count {
+    bottom = height(is_tall) - 1 - floor * storey
+    top = bottom - storey + 1
+    for row in top..bottom { frame.put(0, row, " ".repeat(width), wall) }
+    frame.put(0, bottom, " ".repeat(width), carpet)
+
+    var left = 0
+    for position in 0..corridor_length {
+      spot = Spot { floor, position }
+      if spot.room() is some(room) {
+        draw_door(edit frame, left + 1, top, bottom, state, room)
+        draw_mat(edit frame, left + 1, bottom, state, room)
+      } else {
+        for row in top..bottom { frame.put(left, row, "╞═╡", wall) }
+        frame.put(left, bottom, "╞═╡", carpet)
+      }
+
+      is_stairs = spot.room() is none
+      if spot == state.today.porter {
+        draw_porter(edit frame, if is_stairs { left + 1 } else { left }, bottom)
+      }
+
+      left += if is_stairs { stairs_width } else { room_width }
+    }
+  }
+}
+
+fn draw_roof(edit frame: Frame) {
+  frame.put(0, 0, "▄▄▄█▄▄▄▄▄▄▄▄█▄▄▄".repeat(5), Style { color: :numbered(60) })
+  frame.put(28, 0, " G R A N D   H O T E L ", lit_door)
+}
+
+fn draw_porter(edit frame: Frame, column: Int, bottom: Int) {
+  uniform = Style { color: :numbered(231), background: :numbered(27), bold: true }
+  frame.put(column, bottom - 1, "@", uniform)
+  frame.put(column, bottom, "Λ", uniform)
+}
+
+fn door_of(today: Morning, room: Room) -> Door {
+  next = today.next_peek(room) else return :vacated
+  if today.peeks.any(seen => seen.room == room and today.now - seen.time < ticks_per_minute) {
+    return :ajar
+  }
+
+  if next == gong_time { return :quiet }
+  if next - today.now <= warning_ticks { :stirring } else { :early_riser }
+}
+
+fn draw_door(edit frame: Frame, left: Int, top: Int, bottom: Int, state: App, room: Room) {
+  door = door_of(state.today, room)
+  for row in top..bottom { frame.put(left, row, "    ·", door.style) }
+  frame.put(left, top, " {door_number(room)}{door.mark}", door.style)
+}
+
+fn draw_mat(edit frame: Frame, left: Int, row: Int, state: App, room: Room) {
+  pair = state.today.pairs.pair_at(:mat(room)) else return frame.put(left, row, "░░░░░", carpet)
+  shoes = state.today.book.shoes(pair)
+  size = "{shoes.size}".pad_end(2)
+  frame.put(left, row, "{look.shape(shoes.style)} {size}", look.on_mat(shoes.style))
+}

@@ -1,0 +1,34 @@
+// The colors and symbols that the screens share.
+import extra/tui { Color, Run, Style }
+import ./shoes
+
+pub const plain = Style {}
+pub const strong = Style { bold: true }
+pub const faint = Style { dim: true }
+pub const brass = Style { color: :yellow, bold: true }
+pub const good = Style { color: :green }
+pub const bad = Style { color: :red, bold: true }
+
+// Each style has its own shape, for terminals without color.
+pub table shape(style: shoes.Style) -> Str {
+  :hiking   => "▙▙"
+  :dancing  => "▞▞"
+  :sports   => "»»"
+  :office   => "▄▄"
+  :slippers => "∩∩"
+}
+
+table leather(style: shoes.Style) -> Color {
+  :hiking   => :numbered(214)
+  :dancing  => :numbered(213)
+  :sports   => :numbered(231)
+  :office   => :numbered(117)
+  :slippers => :numbered(156)
+}
+
+// This has its own background, so that it can be read on a light terminal too.
+pub fn on_mat(style: shoes.Style) -> Style {
+  Style { color: leather(style), background: :numbered(234) }
+}
+
+pub fn run(take text: Text, style: Style = plain) -> Run { Run { text, style } }
