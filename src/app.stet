@@ -1,12 +1,73 @@
 // The state of the interface. This module knows nothing about the terminal.
-import ./hotel { Direction }
+import ./book { Pair }
+import ./hotel { Direction, Room }
 import ./morning { Morning }
-import ./whereabouts { Hand }
+import ./shoes { ShoeSize }
+import ./whereabouts { Hand, Place }
 
-pub type App { pub readonly seed: u32, pub readonly today: Morning }
+pub type App {
+  pub readonly seed: u32,
+  pub readonly today: Morning,
+  // The player's guesses at owners. Guests pay no attention to them.
+  pub readonly chalk_marks: Map<Pair, Room> = Map(),
+  // The pair that the player is looking at. The guest book lies open at its size.
+  pub readonly examined: Pair? = none,
+  handled: Set<Pair> = Set(),
+}
 
 pub fn App.new(seed: u32) -> App { App { seed, today: Morning.new(seed) } }
 
-pub fn App.walk(edit self, direction: Direction) { @today.walk(direction) }
+// The pairs on the mat and in his hands, in the order that they're shown.
+fn App.within_reach(self) -> List<Pair> {
+  var places: List<Place> = [:hand(:left), :hand(:right)]
+  if @today.porter.room() is some(room) { places.insert(0, :mat(room)) }
+  places.filter_map(place => @today.pairs.pair_at(place))
+}
 
-pub fn App.use_hand(edit self, hand: Hand) { @today.use_hand(hand) }
+// A pair that's carried and not yet chalked keeps the book open at its page.
+fn App.look_around(edit self) {
+  pairs = @within_reach()
+  unsolved =
+    pairs.filter(pair => @today.pairs.places[pair.owner] is :hand(_) and not @chalk_marks.has(pair))
+  if @examined is some(pair) and unsolved.has(pair) { return }
+  @examined = unsolved.first() else pairs.first()
+}
+
+pub fn App.walk(edit self, direction: Direction) {
+  @today.walk(direction)
+  @look_around()
+}
+
+pub fn App.use_hand(edit self, hand: Hand) {
+  @today.use_hand(hand)
+  held = @today.pairs.pair_at(:hand(hand)) else return @look_around()
+  @handled.add(held)
+  @examined = held
+}
+
+pub fn App.examine_next(edit self) {
+  current = @examined else return
+  pairs = @within_reach()
+  position = pairs.find(current) else panic("the examined pair is out of reach")
+  @examined = pairs[(position + 1) % pairs.size]
+}
+
+pub fn App.open_page(self) -> ShoeSize? { @examined.map(pair => @today.book.shoes(pair).size) }
+
+// Marks the examined pair for the guest on this line of the open page, or rubs that mark out.
+pub fn App.chalk(edit self, line: Size) {
+  pair = @examined else return
+  room = @today.book.page(@today.book.shoes(pair).size)[line]
+  if @chalk_marks.get(pair) == room {
+    _ = @chalk_marks.swap_remove(pair)
+  } else {
+    @chalk_marks[pair] = room
+  }
+}
+
+// Whether the player seems to have finished with this mat. It doesn't say that they're right.
+pub fn App.is_ticked(self, room: Room) -> Bool {
+  pair = @today.pairs.pair_at(:mat(room)) else return false
+  if @chalk_marks.get(pair) is some(mark) { return mark == room }
+  @handled.has(pair) and @today.book.shoes(pair).size == @today.book.guests[room].clues.size
+}

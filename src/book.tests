@@ -16,7 +16,7 @@ test "each trait has the four wordings that dealing relies on" {
 test "forty guests have forty names and forty different pairs" (seed: u32) {
   guests = book_for(seed).guests
   expect Set.of(guests.map(guest => guest.name)).size == 40
-  expect Set.of(guests.map(guest => guest.clues.shoes().description())).size == 40
+  expect Set.of(guests.map(guest => guest.clues.shoes())).size == 40
 }
 
 test "every page has five guests, and some would wear each other's shoes" (seed: u32) {

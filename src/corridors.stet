@@ -1,9 +1,12 @@
-// The main screen: the hotel, the pairs within reach, and what the guests have been up to.
+// The main screen: the hotel, the pairs within reach, the guest book, and what the guests have been
+// up to.
 import extra/term_ui as ui
-import extra/tui { Run }
+import extra/tui { Run, Style }
 import ./app { App }
+import ./book { guests_per_page }
 import ./cutaway
-import ./hotel { clock_face, gong_time, ticks_per_minute }
+import ./entries
+import ./hotel { clock_face, door_number, gong_time, ticks_per_minute }
 import ./look { run }
 import ./morning { Morning }
 import ./report { Report }
@@ -18,7 +21,9 @@ pub fn show(state: App, rows: Size) {
     height: :fixed(cutaway.height(is_tall)),
     (edit frame) => cutaway.draw(edit frame, state, is_tall),
   )
+  call_list(state)
   within_reach(state)
+  open_page(state)
   news(state.today)
 }
 
@@ -40,6 +45,14 @@ fn header(today: Morning) {
   })
 }
 
+fn call_list(state: App) {
+  calls = entries.next_calls(state, 2)
+  var runs: List<Run> = [run("Up next: ", look.strong)]
+  for call in calls { runs.extend(call) }
+  if calls.is_empty() { runs.push(run("everyone else, at the gong.")) }
+  ui.styled_text(runs, wraps: false)
+}
+
 fn within_reach(state: App) {
   if state.today.porter.room() is some(room) {
     heading("At the door of {report.guest_label(state.today.book, room)}")
@@ -49,21 +62,50 @@ fn within_reach(state: App) {
     ui.label("")
   }
 
-  place_line(state, "Left hand  z", :hand(:left))
-  place_line(state, "Right hand x", :hand(:right))
+  place_line(state, "Left hand", :hand(:left))
+  place_line(state, "Right hand", :hand(:right))
 }
 
 fn place_line(state: App, title: Str, place: Place) {
-  var runs: List<Run> = [run("  {title.pad_end(13)}")]
-  if state.today.pairs.pair_at(place) is some(pair) {
+  found = state.today.pairs.pair_at(place)
+  is_examined = found is not none and found == state.examined
+  var runs: List<Run> = [
+    run(if is_examined { "▶ " } else { "  " }, look.brass),
+    run(title.pad_end(11)),
+  ]
+  if found is some(pair) {
     shoes = state.today.book.shoes(pair)
     runs.push(run(look.shape(shoes.style), look.on_mat(shoes.style)))
-    runs.push(run(" {shoes.description()}"))
+    runs.push(run(" {shoes.at_a_glance()}, "))
+    runs.push(run("{shoes.wear.words}, ", Style { color: look.wear_color }))
+    runs.push(run("{shoes.mud.words} ", Style { color: look.mud_color }))
+    if state.chalk_marks.get(pair) is some(room) {
+      runs.push(run("→{door_number(room)}", look.chalk))
+    }
   } else {
     runs.push(run("nothing", look.faint))
   }
 
   ui.styled_text(runs, wraps: false)
+}
+
+fn open_page(state: App) {
+  size = state.open_page() else {
+    heading("Guest book")
+    return ui.column(height: :fixed(guests_per_page), () => {
+      ui.label("It opens at the size of whichever pair you look at.", style: look.faint)
+    })
+  }
+
+  heading("Guest book: everyone with size {size} shoe trees")
+  for line, room in state.today.book.page(size) {
+    is_chalked = state.examined is some(pair) and state.chalk_marks.get(pair) == room
+    key: List<Run> = [
+      run("{line + 1}", if is_chalked { look.chalk } else { look.brass }),
+      run("  "),
+    ]
+    ui.styled_text(key + entries.entry(state, room), wraps: false)
+  }
 }
 
 fn news(today: Morning) {

@@ -6,6 +6,7 @@ import ./hotel {
 }
 import ./look
 import ./morning { Morning }
+import ./whereabouts { Hand }
 
 const width = 80
 const room_width = 7
@@ -14,8 +15,10 @@ const warning_ticks = 10 * ticks_per_minute
 
 const wall = Style { color: :numbered(250), background: :numbered(236) }
 const carpet = Style { color: :numbered(250), background: :numbered(52) }
+const ticked_mat = Style { color: :numbered(151), background: :numbered(22) }
 const shut_door = Style { color: :numbered(230), background: :numbered(94) }
 const lit_door = Style { color: :numbered(16), background: :numbered(221), bold: true }
+const chalked_door = Style { color: :numbered(16), background: :numbered(123), bold: true }
 const dark_door = Style { color: :numbered(243), background: :numbered(233) }
 
 table Door    | style: Style | mark: Str {
@@ -85,13 +88,24 @@ fn door_of(today: Morning, room: Room) -> Door {
 
 fn draw_door(edit frame: Frame, left: Int, top: Int, bottom: Int, state: App, room: Room) {
   door = door_of(state.today, room)
-  for row in top..bottom { frame.put(left, row, "    ·", door.style) }
-  frame.put(left, top, " {door_number(room)}{door.mark}", door.style)
+  is_destination = Hand.all.any(hand => {
+    state.today.pairs.pair_at(:hand(hand)) is some(pair) and state.chalk_marks.get(pair) == room
+  })
+
+  (arrow, style) = if is_destination { ("→", chalked_door) } else { (" ", door.style) }
+  for row in top..bottom { frame.put(left, row, "    ·", style) }
+  frame.put(left, top, "{arrow}{door_number(room)}{door.mark}", style)
 }
 
 fn draw_mat(edit frame: Frame, left: Int, row: Int, state: App, room: Room) {
   pair = state.today.pairs.pair_at(:mat(room)) else return frame.put(left, row, "░░░░░", carpet)
   shoes = state.today.book.shoes(pair)
   size = "{shoes.size}".pad_end(2)
-  frame.put(left, row, "{look.shape(shoes.style)} {size}", look.on_mat(shoes.style))
+  (mark, style) = if state.is_ticked(room) {
+    ("✓", ticked_mat)
+  } else {
+    (" ", look.on_mat(shoes.style))
+  }
+
+  frame.put(left, row, "{look.shape(shoes.style)}{mark}{size}", style)
 }

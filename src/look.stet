@@ -8,6 +8,11 @@ pub const faint = Style { dim: true }
 pub const brass = Style { color: :yellow, bold: true }
 pub const good = Style { color: :green }
 pub const bad = Style { color: :red, bold: true }
+pub const chalk = Style { reverse: true, bold: true }
+
+// A trait of the shoes has the same color as the clue that points to it.
+pub const wear_color: Color = :cyan
+pub const mud_color: Color = :magenta
 
 // Each style has its own shape, for terminals without color.
 pub table shape(style: shoes.Style) -> Str {

@@ -24,7 +24,7 @@ pub fn next_time(guest: Guest, now: Time) -> Time {
   min(now + time_between_peeks - (now - call.time) % time_between_peeks, gong_time)
 }
 
-fn is_dressed(guest: Guest, now: Time) -> Bool {
+pub fn is_dressed(guest: Guest, now: Time) -> Bool {
   now == gong_time or (guest.call is some(call) and (call.has_train or now > call.time))
 }
 

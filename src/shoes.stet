@@ -42,5 +42,3 @@ pub fn Shoes.passes_for(self, own: Shoes) -> Bool {
 }
 
 pub fn Shoes.at_a_glance(self) -> Text { "size {@size} {@style.words}" }
-
-pub fn Shoes.description(self) -> Text { "{@at_a_glance()}, {@wear.words}, {@mud.words}" }

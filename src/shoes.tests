@@ -1,5 +1,7 @@
 const boots = Shoes { size: 9, style: :hiking, mud: :peat, wear: :walking }
 
+fn Shoes.description(self) -> Text { "{@at_a_glance()}, {@wear.words}, {@mud.words}" }
+
 expect boots.description() == "size 9 hiking boots, soles walked thin, moorland peat"
 
 test "a guest overlooks mud and wear, but not size or style" {

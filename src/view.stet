@@ -2,6 +2,7 @@
 import extra/term_ui as ui
 import extra/tui { Key }
 import ./app { App }
+import ./book { guests_per_page }
 import ./corridors
 import ./hotel { Direction }
 import ./look
@@ -39,7 +40,7 @@ fn too_small() {
 
 fn play(edit state: App, rows: Size) {
   corridors.show(state, rows)
-  ui.label("←→↑↓ walk  z x hands  q quit", style: look.faint)
+  ui.label("←→↑↓ walk  z x hands  tab look  1-5 chalk  q quit", style: look.faint)
 
   for direction in Direction.all {
     (arrow, letter) = walking_keys(direction)
@@ -48,5 +49,10 @@ fn play(edit state: App, rows: Size) {
 
   if ui.is_pressed(:char('z')) { state.use_hand(:left) }
   if ui.is_pressed(:char('x')) { state.use_hand(:right) }
+  if ui.is_pressed(:tab) { state.examine_next() }
+  for line in 0..guests_per_page {
+    if ui.is_pressed(:char(Char('1' + u8(line)))) { state.chalk(line) }
+  }
+
   if ui.is_pressed(:char('q')) { ui.quit() }
 }

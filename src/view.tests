@@ -1,4 +1,7 @@
 // A Session runs the view with no terminal.
+import ./clues { Luggage, Remark, Trade }
+import ./errands
+import ./hotel { Room, door_number, room_count }
 
 type Game { state: App, session: ui.Session }
 
@@ -26,7 +29,7 @@ test "arrows and letters walk alike, and the clock follows" {
 test "z and x each pick a pair up, and leave an empty mat" {
   expect screen_after("l").count("nothing") == 2
   screen = screen_after("lzlx")
-  expect screen.count("░░░░░") == 2 and screen.contains("On the mat   nothing")
+  expect screen.count("░░░░░") == 2 and screen.contains("On the mat nothing")
   expect screen.count("nothing") == 1
 }
 
@@ -35,4 +38,63 @@ test "a small terminal pauses the game" {
   expect game.press("lz").contains("Enlarge") and game.state.today.now == 0
   _ = game.press("q")
   expect game.session.has_quit()
+}
+
+fn Game.go(edit self, room: Room) -> Text {
+  @press(errands.route(@state.today.porter, room).map(step => "{walking_keys(step).1}").join(""))
+}
+
+// Reads the screen as a player would. Returns the book's lines that fit the pair being looked at.
+fn matching_entries(screen: Str) -> List<Str> {
+  pair = screen.lines().first_where(line => line.starts_with("▶")) else panic("no pair is examined")
+  screen.lines().filter(line => {
+    Luggage.all.any(
+      luggage => line.contains(" {luggage.words} ") and pair.contains(luggage.style.words)
+    )
+      and Trade.all.any(
+        trade => line.contains(" {trade.words} ") and pair.contains(trade.wear.words)
+      )
+      and Remark.all.any(remark => line.contains(remark.words) and pair.contains(remark.mud.words))
+  })
+}
+
+test "on the smallest screen, each pair fits the entry of its owner and no other" (seed: u32) {
+  for room in 0..room_count {
+    var game = Game.new(seed)
+    screen = game.go(room)
+    pair = game.state.today.pairs.pair_at(:mat(room)) else panic("a mat starts empty")
+    expect matching_entries(screen).map(line => line[3..6].to_int()) == [door_number(pair.owner)]
+  }
+}
+
+test "chalk points to a door, and the same key rubs it out" {
+  var game = Game.new()
+  screen = game.press("lz")
+  entry = matching_entries(screen)[0]
+  expect game.press(entry[..1]).count("→{entry[3..6]}") == 2
+  expect game.press(entry[..1]) == screen
+}
+
+test "the book stays with a carried pair until it's chalked, and Tab goes round" {
+  expect screen_after("l").contains("▶ On the mat")
+  expect screen_after("lzl").contains("▶ Left hand")
+  expect screen_after("lz1l").contains("▶ On the mat")
+  expect screen_after("lzlxl").contains("▶ Right hand")
+  expect screen_after("lzlxl\t").contains("▶ On the mat")
+  expect screen_after("lzlxl\t\t").contains("▶ Left hand")
+  expect screen_after("\t1") == screen_after("")
+}
+
+test "a tick follows the player's guess, whether it's right or wrong" {
+  var game = Game.new()
+  _ = game.press("lz")
+  line = each(0..5)
+  room = game.state.today.book.page(game.state.open_page() else panic("the book is shut"))[line]
+  _ = game.press(each("", "{line + 1}"))
+  expect not game.go(room).contains("✓")
+  expect game.press("z").contains("✓") and game.state.is_ticked(room)
+}
+
+test "the next two early risers are named, with a star for a train" {
+  expect screen_after("").contains("Up next: 5:15 ") and screen_after("").contains("5:25*")
 }
