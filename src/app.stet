@@ -1,11 +1,17 @@
 // The state of the interface. This module knows nothing about the terminal.
 import ./book { Pair }
-import ./hotel { Direction, Room }
+import ./hotel { Direction, Room, gong_time, room_count, ticks_per_minute }
 import ./morning { Morning }
 import ./shoes { ShoeSize }
 import ./whereabouts { Hand, Place }
 
+// What's shown until the morning is over.
+pub type Screen = corridors | asking(Question)
+
+pub type Question = wait_for_gong | quit
+
 pub type App {
+  pub screen: Screen = :corridors,
   pub readonly seed: u32,
   pub readonly today: Morning,
   // The player's guesses at owners. Guests pay no attention to them.
@@ -45,6 +51,16 @@ pub fn App.use_hand(edit self, hand: Hand) {
   @examined = held
 }
 
+pub fn App.wait_a_minute(edit self) {
+  @today.wait(ticks_per_minute)
+  @look_around()
+}
+
+pub fn App.wait_for_gong(edit self) {
+  @today.wait(gong_time)
+  @look_around()
+}
+
 pub fn App.examine_next(edit self) {
   current = @examined else return
   pairs = @within_reach()
@@ -70,4 +86,13 @@ pub fn App.is_ticked(self, room: Room) -> Bool {
   pair = @today.pairs.pair_at(:mat(room)) else return false
   if @chalk_marks.get(pair) is some(mark) { return mark == room }
   @handled.has(pair) and @today.book.shoes(pair).size == @today.book.guests[room].clues.size
+}
+
+pub fn App.mats_to_do(self) -> Size {
+  var count: Size = 0
+  for room in 0..room_count {
+    if @today.next_peek(room) is not none and not @is_ticked(room) { count += 1 }
+  }
+
+  count
 }

@@ -9,14 +9,14 @@ import ./entries
 import ./hotel { clock_face, door_number, gong_time, ticks_per_minute }
 import ./look { run }
 import ./morning { Morning }
-import ./report { Report }
+import ./report
 import ./whereabouts { Place }
 
 const rows_for_tall_hotel = 30
 
 pub fn show(state: App, rows: Size) {
   is_tall = rows >= rows_for_tall_hotel
-  header(state.today)
+  header(state)
   ui.canvas(
     height: :fixed(cutaway.height(is_tall)),
     (edit frame) => cutaway.draw(edit frame, state, is_tall),
@@ -35,17 +35,28 @@ fn heading(title: Str) {
   )
 }
 
-fn header(today: Morning) {
+// Swaps aren't counted here, since nobody knows of them until the morning ends.
+fn header(state: App) {
+  today = state.today
+  complaints = today.peeks.count(seen => seen.is_complaint())
   seconds = today.now % ticks_per_minute * 60 / ticks_per_minute
   ui.row(gap: 2, () => {
     ui.label("{clock_face(today.now)}:{seconds.zero_pad(2)}", style: look.brass)
     ui.label("breakfast gong at {clock_face(gong_time)}", style: look.faint)
     ui.spacer()
-    ui.label(Report.new(today).tally())
+    ui.label("{state.mats_to_do().with_noun("mat", "mats")} to do")
+    ui.label(
+      complaints.with_noun("complaint", "complaints"),
+      style: if complaints > 0 { look.bad } else { look.good },
+    )
   })
 }
 
 fn call_list(state: App) {
+  if state.mats_to_do() == 0 {
+    return ui.label("Every mat is ticked. Press g to wait for the gong.", style: look.brass)
+  }
+
   calls = entries.next_calls(state, 2)
   var runs: List<Run> = [run("Up next: ", look.strong)]
   for call in calls { runs.extend(call) }

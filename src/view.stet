@@ -1,11 +1,12 @@
 // Which screen is shown, and what each key does.
 import extra/term_ui as ui
 import extra/tui { Key }
-import ./app { App }
+import ./app { App, Question }
 import ./book { guests_per_page }
 import ./corridors
 import ./hotel { Direction }
 import ./look
+import ./pages
 
 const screen_columns = 80
 const min_rows = 24
@@ -24,7 +25,11 @@ pub fn show(edit state: App) {
 
     ui.row(() => {
       ui.spacer()
-      ui.column(width: :fixed(screen_columns), height: :fill, () => play(edit state, rows))
+      ui.column(
+        width: :fixed(screen_columns),
+        height: :fill,
+        () => current_screen(edit state, rows),
+      )
       ui.spacer()
     })
   })
@@ -38,9 +43,49 @@ fn too_small() {
   if ui.is_pressed(:char('q')) { ui.quit() }
 }
 
+fn current_screen(edit state: App, rows: Size) {
+  if state.today.is_over() { return ending(edit state) }
+
+  match state.screen {
+    :corridors => play(edit state, rows)
+    :asking(question) => {
+      corridors.show(state, rows)
+      ask(edit state, question)
+    }
+  }
+}
+
+fn key_line(keys: Str) { ui.label(keys, style: look.faint) }
+
+fn ending(edit state: App) {
+  pages.managers_list(state)
+  key_line("↑↓ scroll  r replay this morning  n next morning  q quit")
+  if ui.is_pressed(:char('r')) { state = App.new(state.seed) }
+  if ui.is_pressed(:char('n')) { state = App.new(state.seed +% 1) }
+  if ui.is_pressed(:char('q')) { ui.quit() }
+}
+
+table wording(question: Question) -> Str {
+  :wait_for_gong => "Put your feet up until the gong?"
+  :quit          => "Quit, and give up this morning?"
+}
+
+fn ask(edit state: App, question: Question) {
+  ui.dialog("question", wording(question), () => {
+    ui.label("y yes   n no", align: :center)
+    if ui.is_pressed(:char('n')) or ui.is_pressed(:escape) { state.screen = :corridors }
+    if ui.is_pressed(:char('y')) {
+      match question {
+        :wait_for_gong => state.wait_for_gong()
+        :quit => ui.quit()
+      }
+    }
+  })
+}
+
 fn play(edit state: App, rows: Size) {
   corridors.show(state, rows)
-  ui.label("←→↑↓ walk  z x hands  tab look  1-5 chalk  q quit", style: look.faint)
+  key_line("←→↑↓ walk  z x hands  tab look  1-5 chalk  . wait  g gong  q quit")
 
   for direction in Direction.all {
     (arrow, letter) = walking_keys(direction)
@@ -54,5 +99,7 @@ fn play(edit state: App, rows: Size) {
     if ui.is_pressed(:char(Char('1' + u8(line)))) { state.chalk(line) }
   }
 
-  if ui.is_pressed(:char('q')) { ui.quit() }
+  if ui.is_pressed(:char('.')) { state.wait_a_minute() }
+  if ui.is_pressed(:char('g')) { state.screen = :asking(:wait_for_gong) }
+  if ui.is_pressed(:char('q')) { state.screen = :asking(:quit) }
 }

@@ -98,3 +98,48 @@ test "a tick follows the player's guess, whether it's right or wrong" {
 test "the next two early risers are named, with a star for a train" {
   expect screen_after("").contains("Up next: 5:15 ") and screen_after("").contains("5:25*")
 }
+
+test "waiting passes a minute, and what guests say is overheard" {
+  screen = screen_after(".".repeat(25))
+  expect screen.starts_with("5:25:00") and screen.contains("2 complaints")
+  expect screen.contains("5:25 Mr Okafor (110) complains of a stranger's size 9 dancing shoes.")
+}
+
+test "quitting and waiting for the gong both ask first" {
+  var game = Game.new()
+  expect game.press(each("q", "g")).contains("y yes")
+  expect game.press("lz{each("n", "\x1b")}") == screen_after("") and not game.session.has_quit()
+}
+
+test "the morning ends with a list that scrolls to the last complaint" {
+  var game = Game.new()
+  screen = game.press(each("gy", ".".repeat(120)))
+  expect screen.contains("0 of 40 guests left in their own shoes. 6 swaps, 84 complaints.")
+  expect screen.count(" left in the ") == 6 and not screen.contains("7:00")
+  expect game.press("\x1b[F").contains("(410) complains")
+}
+
+test "the same morning can be played again, or the next" {
+  expect screen_after("lz1gyr") == screen_after("")
+  var next = Game.new(2)
+  expect screen_after("gyn") == next.press("")
+}
+
+test "no keys panic, on a screen of any size" (
+  seed: u32,
+  choices: List<u8>,
+  columns: u8,
+  rows: u8,
+) {
+  var game = Game.new(seed)
+  _ = game.press("")
+  for choice in choices {
+    events = game.session.active_events()
+    game.session.send_event(events[choice % events.size])
+    expect not game.press("").contains("…")
+    if game.session.has_quit() { return }
+  }
+
+  game.session.resize((columns, rows))
+  expect game.press("") succeeds
+}
