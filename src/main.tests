@@ -13,7 +13,7 @@ with Env = FakeEnv.new(),
 test "q quits, and the terminal is put back" {
   // If the q were lost, the program would rightly keep running.
   run_as_written()
-  Stdin.after(1s, "l")
+  Stdin.after(1s, "\rl")
   Stdin.after(2s, "qy")
   expect main() == 0 and Terminal.mode is :normal
   expect Stdout.out.contains("At the door")
@@ -35,4 +35,17 @@ test "the terminal is put back after SIGTERM" {
 test "it says so if there's no terminal" {
   Terminal.attached = false
   expect main() == 1 and Log.lines.any(line => line.contains("can't use the terminal"))
+}
+
+test "a seed that's out of range is refused" {
+  Env.arguments = ["--seed", each("-1", "4294967296", "boots")]
+  expect main() == 2
+}
+
+test "--seed chooses the morning" {
+  run_as_written()
+  Env.arguments = ["--seed", "1234"]
+  Stdin.after(1s, "\rgy")
+  Stdin.after(2s, "q")
+  expect main() == 0 and Stdout.out.contains("morning 1234")
 }

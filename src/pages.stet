@@ -1,9 +1,12 @@
 // The screens that are only for reading.
 import extra/term_ui as ui
+import extra/tui { Run, Style }
 import ./app { App }
+import ./entries
 import ./hotel { room_count }
-import ./look
+import ./look { run }
 import ./report { Report }
+import ./shoes
 
 pub fn managers_list(state: App) {
   outcome = Report.new(state.today)
@@ -27,4 +30,65 @@ fn section(title: Str, lines: [Text]) {
   ui.label(title, style: look.strong)
   if lines.is_empty() { ui.label("None.", style: look.good) }
   for line in lines { ui.text(line) }
+}
+
+// The early risers come first, in the order that they get up.
+pub fn whole_book(state: App) {
+  guest_book = state.today.book
+  rooms = guest_book.calls().map(((room, _)) => room)
+    + guest_book.rooms_where(guest => guest.call is none)
+  ui.label("Sz Room Guest         Up    Luggage        Trade       Remarks", style: look.brass)
+  ui.scroll_list("book", rooms.size, line => {
+    room = rooms[line]
+    size: List<Run> = [run("{guest_book.guests[room].clues.size} ".pad_start(3), look.strong)]
+    ui.styled_text(size + entries.entry(state, room), wraps: false)
+  })
+}
+
+pub fn instructions() {
+  ui.panel("Shoes at Every Door", height: :fill, gap: 1, padding: (1, 0), () => {
+    ui.text(
+      "Five in the morning. You have polished forty pairs of shoes, and put every one back at the wrong door. The clock moves only when you do.",
+      style: look.brass,
+    )
+    ui.column(() => {
+      ui.label("Five guests take each size, and only one of them fits all three clues:")
+      ui.label("  Luggage gives the style.  Castanets go with dancing shoes.")
+      ui.label("  A trade gives the wear.   A vicar kneels, and an organist pedals.", style: Style {
+        color: look.wear_color,
+      })
+
+      ui.label(
+        "  A remark gives the mud.   Admire a pig, and you tread in farm muck.",
+        style: Style { color: look.mud_color },
+      )
+    })
+
+    ui.text(
+      "Early risers (z on the door, ! when it's soon) peek out every ten minutes. An empty mat makes them ring the desk. Once dressed (* by their time), they wear away any pair of their size and style, and complain of any other."
+    )
+    ui.column(() => {
+      key_note("←→↑↓", "walk, or hjkl. The stairs are ╞═╡")
+      key_note("z x", "trade what's in your left or right hand for what's on the mat")
+      key_note("tab", "look at another pair within reach")
+      key_note("1-5", "chalk that guest's room on the pair, which lights up their door")
+    })
+
+    shape_legend()
+  })
+}
+
+fn key_note(keys: Str, meaning: Str) {
+  ui.styled_text([run(keys.pad_end(6), look.strong), run(meaning)])
+}
+
+fn shape_legend() {
+  var runs = List<Run>()
+  for style in shoes.Style.all {
+    runs.push(run(look.shape(style), look.on_mat(style)))
+    runs.push(run(" {style.name}  "))
+  }
+
+  runs.push(run("✓ your guess", look.good))
+  ui.styled_text(runs)
 }

@@ -48,6 +48,16 @@ fn current_screen(edit state: App, rows: Size) {
 
   match state.screen {
     :corridors => play(edit state, rows)
+    :instructions => {
+      pages.instructions()
+      key_line("enter to the corridors  q quit")
+      page_keys(edit state, opened_by: '?')
+    }
+    :whole_book => {
+      pages.whole_book(state)
+      key_line("↑↓ scroll  b close the book  q quit")
+      page_keys(edit state, opened_by: 'b')
+    }
     :asking(question) => {
       corridors.show(state, rows)
       ask(edit state, question)
@@ -56,6 +66,21 @@ fn current_screen(edit state: App, rows: Size) {
 }
 
 fn key_line(keys: Str) { ui.label(keys, style: look.faint) }
+
+fn page_keys(edit state: App, opened_by: Char) {
+  for key in [Key.enter, :escape, :char(' '), :char(opened_by)] {
+    if ui.is_pressed(key) { state.screen = :corridors }
+  }
+
+  quit_key(edit state)
+}
+
+// There's nothing to lose before the first move, so it only asks after that.
+fn quit_key(edit state: App) {
+  if ui.is_pressed(:char('q')) {
+    if state.today.now == 0 { ui.quit() } else { state.screen = :asking(:quit) }
+  }
+}
 
 fn ending(edit state: App) {
   pages.managers_list(state)
@@ -85,7 +110,7 @@ fn ask(edit state: App, question: Question) {
 
 fn play(edit state: App, rows: Size) {
   corridors.show(state, rows)
-  key_line("←→↑↓ walk  z x hands  tab look  1-5 chalk  . wait  g gong  q quit")
+  key_line("←→↑↓ go  z x hands  tab look  1-5 chalk  b book  . wait  g gong  ? help  q quit")
 
   for direction in Direction.all {
     (arrow, letter) = walking_keys(direction)
@@ -101,5 +126,7 @@ fn play(edit state: App, rows: Size) {
 
   if ui.is_pressed(:char('.')) { state.wait_a_minute() }
   if ui.is_pressed(:char('g')) { state.screen = :asking(:wait_for_gong) }
-  if ui.is_pressed(:char('q')) { state.screen = :asking(:quit) }
+  if ui.is_pressed(:char('b')) { state.screen = :whole_book }
+  if ui.is_pressed(:char('?')) { state.screen = :instructions }
+  quit_key(edit state)
 }

@@ -107,8 +107,8 @@ test "waiting passes a minute, and what guests say is overheard" {
 
 test "quitting and waiting for the gong both ask first" {
   var game = Game.new()
-  expect game.press(each("q", "g")).contains("y yes")
-  expect game.press("lz{each("n", "\x1b")}") == screen_after("") and not game.session.has_quit()
+  expect game.press(each("lq", "lg")).contains("y yes")
+  expect game.press("lz{each("n", "\x1b")}") == screen_after("l") and not game.session.has_quit()
 }
 
 test "the morning ends with a list that scrolls to the last complaint" {
@@ -142,4 +142,16 @@ test "no keys panic, on a screen of any size" (
 
   game.session.resize((columns, rows))
   expect game.press("") succeeds
+}
+
+test "the whole book has every guest, and reading takes no time" {
+  var game = Game.new()
+  both_halves = game.press("b") + game.press("\x1b[F")
+  expect game.state.today.book.guests.all(guest => both_halves.contains(guest.name))
+  expect not both_halves.contains("…") and game.press("b") == screen_after("")
+}
+
+test "the instructions fit on the smallest screen" {
+  expect screen_after("?").contains("your guess") and not screen_after("?").contains("…")
+  expect screen_after("?{each("?", "\r", " ", "\x1b")}") == screen_after("")
 }
