@@ -81,9 +81,11 @@ pub fn App.chalk(edit self, line: Size) {
   }
 }
 
-// Whether the player seems to have finished with this mat. It doesn't say that they're right.
+// Whether the player seems to have finished with this mat. It doesn't say that they're right, but
+// it goes once the guest has been heard to reject the pair.
 pub fn App.is_ticked(self, room: Room) -> Bool {
   pair = @today.pairs.pair_at(:mat(room)) else return false
+  if @today.peeks.any(seen => seen.room == room and seen.rejects(pair)) { return false }
   if @chalk_marks.get(pair) is some(mark) { return mark == room }
   @handled.has(pair) and @today.book.shoes(pair).size == @today.book.guests[room].clues.size
 }

@@ -15,6 +15,10 @@ pub data Peek { time: Time, room: Room, reaction: Reaction }
 
 pub fn Peek.is_complaint(self) -> Bool { @reaction is :rings_desk | :complains(_) }
 
+pub fn Peek.rejects(self, pair: Pair) -> Bool {
+  @reaction == :grumbles(pair) or @reaction == :complains(pair)
+}
+
 // The first time after `now` that a guest who hasn't left will look out. Everyone does at the gong.
 pub fn next_time(guest: Guest, now: Time) -> Time {
   claim if now < gong_time { result > now }

@@ -95,6 +95,18 @@ test "a tick follows the player's guess, whether it's right or wrong" {
   expect game.press("z").contains("✓") and game.state.is_ticked(room)
 }
 
+test "a guest who rejects a ticked pair is back on the list of calls" {
+  // Room 305 peeks at 5:15, and wants size 6 boots. These are size 6 sports shoes.
+  var game = Game.new()
+  _ = game.press("llllz")
+  _ = game.go(24)
+  ticked = game.press("z")
+  expect ticked.contains("39 mats to do") and not ticked.contains("305, size 6")
+
+  rejected = game.press(".".repeat(15))
+  expect rejected.contains("40 mats to do") and rejected.contains("5:25* 305, size 6")
+}
+
 test "the next two early risers are named, with a star for a train" {
   expect screen_after("").contains("Up next: 5:15 ") and screen_after("").contains("5:25*")
 }
