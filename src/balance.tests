@@ -8,7 +8,7 @@ import ./whereabouts { Hand }
 
 // Like a player, he sees size and style from afar, but knows an owner only from standing at the
 // mat.
-type Porter { today: Morning, examined: Set<Pair> = Set() }
+type Porter { today: Morning, examined: Set<Pair> = Set(), visits: List<(Room, Hand?)> = [] }
 
 fn Porter.distance(self, room: Room) -> Int {
   route(@today.porter, room).sum(direction => direction.ticks)
@@ -30,15 +30,16 @@ fn Porter.nearest_mat(self, is_wanted: fn(Room, Pair) -> Bool) -> Room? {
   rooms.min_by(room => @distance(room))
 }
 
-fn Porter.use_at(edit self, room: Room, hand: Hand) {
+fn Porter.visit(edit self, room: Room, hand: Hand? = none) {
+  @visits.push((room, hand))
   go(edit @today, room)
-  @today.use_hand(hand)
+  if hand is some(used) { @today.use_hand(used) }
 }
 
 // Delivers this guest's pair if he has it, or else tries the nearest mat that might.
 fn Porter.hurry_for(edit self, room: Room) {
   own = Pair { owner: room }
-  if Hand.all.first_where(hand => @held(hand) == own) is some(hand) { return @use_at(room, hand) }
+  if Hand.all.first_where(hand => @held(hand) == own) is some(hand) { return @visit(room, hand) }
 
   mat = @nearest_mat((at, pair) => {
     @today.book.accepts(room, pair)
@@ -46,11 +47,11 @@ fn Porter.hurry_for(edit self, room: Room) {
       and (pair == own or not @examined.has(pair))
   }) else panic("a pending pair is on no mat")
 
-  go(edit @today, mat)
+  @visit(mat)
   found = @today.pairs.pair_at(:mat(mat)) else return
   @examined.add(found)
   if found == own {
-    @today.use_hand(if @held(:left) is none { :right } else { :left })
+    @visit(mat, if @held(:left) is none { :right } else { :left })
   }
 }
 
@@ -59,19 +60,19 @@ fn Porter.do_nearest_job(edit self) -> Bool {
     safe_mat =
       @nearest_mat((room, pair) => pair.owner != room and @today.book.guests[room].call is none)
     if safe_mat is some(room) {
-      @use_at(room, free)
+      @visit(room, free)
       return true
     }
   }
 
   deliveries = Hand.all.filter_map(hand => @held(hand).map(pair => (pair.owner, hand)))
   (door, full) = deliveries.min_by(((room, _)) => @distance(room)) else return false
-  @use_at(door, full)
+  @visit(door, full)
   true
 }
 
 // He drops everything for an early riser whose call is within `foresight` minutes.
-fn play(seed: Int, foresight: Int?) -> Report {
+fn play(seed: Int, foresight: Int?) -> Porter {
   var porter = Porter { today: Morning.new(seed) }
   while not porter.today.is_over() {
     urgent = porter.today.book.calls().first_where(((room, call)) => {
@@ -87,11 +88,14 @@ fn play(seed: Int, foresight: Int?) -> Report {
     }
   }
 
-  Report.new(porter.today)
+  porter
 }
 
+// The doors to visit for a spotless morning, and the hand to use at each.
+pub fn winning_round(seed: Int) -> List<(Room, Hand?)> { play(seed, 10).visits }
+
 fn spotless_of_a_hundred(foresight: Int?) -> Int {
-  outcomes = List.filled_by(100, seed => play(seed, foresight))
+  outcomes = List.filled_by(100, seed => Report.new(play(seed, foresight).today))
   outcomes.count(outcome => outcome.in_own_shoes == 40 and outcome.complaints.is_empty())
 }
 

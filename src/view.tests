@@ -1,4 +1,5 @@
 // A Session runs the view with no terminal.
+import ./balance
 import ./clues { Luggage, Remark, Trade }
 import ./errands
 import ./hotel { Room, door_number, room_count }
@@ -166,4 +167,19 @@ test "the whole book has every guest, and reading takes no time" {
 test "the instructions fit on the smallest screen" {
   expect screen_after("?").contains("your guess") and not screen_after("?").contains("…")
   expect screen_after("?{each("?", "\r", " ", "\x1b")}") == screen_after("")
+}
+
+test "a whole morning can be won from the keyboard" {
+  var game = Game.new()
+  for (room, hand) in balance.winning_round(1) {
+    _ = game.go(room)
+    if hand is some(used) {
+      _ = game.press(if used is :left { "z" } else { "x" })
+    }
+  }
+
+  expect game.press("").contains("Every mat is ticked")
+  screen = game.press("gy")
+  expect screen.contains("40 of 40 guests left in their own shoes. 0 swaps, 0 complaints.")
+  expect screen.contains("Splendid") and screen.count("None.") == 2
 }
