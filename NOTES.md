@@ -13,3 +13,15 @@
 5. A guest who finds an empty mat rings the desk.
 6. Every pair starts at a wrong door.
 7. The list at the end has every swap and every complaint, and none that didn't happen.
+
+## Other rules
+- The morning runs from 5:00 to the gong at 7:00, when every guest who is still in opens the door, dressed.
+- A step, a flight down or a use of a hand takes 15 seconds, and a flight up takes 30. Anything that moves neither the porter nor a pair is free, apart from waiting.
+- A full hand can trade its pair for the one on a mat in one move.
+- Twelve guests rise early, from 5:15 to 6:38, and every second one has a train. Each peeks every ten minutes until they leave.
+- Every ring at the desk counts as a complaint, and so does every rejection by a dressed guest, even if they've complained before. A grumble doesn't.
+- Every third early riser usually starts with a plausible pair that isn't theirs.
+- A pair that's been worn away can't be got back. Swaps aren't revealed until the end.
+- Each size from 5 to 12 has five guests. Size and style can be seen from anywhere, but mud and wear only within reach.
+- A mat is ticked if its pair is chalked for that room, or is unchalked, was put there by the player and has the guest's size. The tick goes if the guest rejects the pair. "Up next" leaves out ticked mats.
+- Nothing is saved. "Next morning" is the next seed.
