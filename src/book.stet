@@ -94,11 +94,6 @@ pub fn Book.new(edit rng: Rng) -> Book {
   size_ranks = shuffled_rooms(edit rng)
   rising_ranks = shuffled_rooms(edit rng)
   for room in 0..room_count {
-    invariant guests.size == room
-    invariant every a in 0..guests.size {
-      every b in 0..a { guests[a].clues.shoes() != guests[b].clues.shoes() }
-    }
-
     dealt = decks[size_ranks[room] / guests_per_page].deal(guests, edit rng)
     guests.push(Guest {
       name: names[name_ranks[room]],

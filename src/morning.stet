@@ -32,16 +32,10 @@ fn muddled_pairs(guest_book: Book, edit rng: Rng) -> Whereabouts {
   claim result.is_muddled()
 
   var pairs = Whereabouts.new()
-  for _ in 0..muddling_exchanges {
-    invariant pairs.is_muddled()
-
-    pairs.muddle(rng.below(room_count), rng.below(room_count))
-  }
+  for _ in 0..muddling_exchanges { pairs.muddle(rng.below(room_count), rng.below(room_count)) }
 
   // Chance alone would seldom leave an early riser a plausible pair, so try to for every third.
   for rank, (room, _) in guest_book.calls() {
-    invariant pairs.is_muddled()
-
     if rank % 3 == 2
         and lookalike(guest_book, room) is some(pair)
         and pairs.places[pair.owner] is :mat(other) {

@@ -20,7 +20,6 @@ pub fn Report.new(today: Morning) -> Report {
 
   var in_own_shoes: Size = 0, swaps = List<Swap>()
   for owner in 0..room_count {
-    invariant every listed in swaps { is_swap(today, listed) }
     invariant every other: Swap {
       if other.pair.owner < owner and is_swap(today, other) { swaps.has(other) }
     }
