@@ -104,6 +104,13 @@ fn Morning.open_door(edit self, room: Room, time: Time) {
     and last.room == room
     and (last.reaction is :rings_desk) == not (old @pairs).places.has(:mat(room))
 
+  // A guest judges the pair that's really on their mat.
+  claim every owner in 0..room_count {
+    if (old @pairs).places[owner] == :mat(room) and @peeks.last() is some(last) {
+      (last.reaction is :approves(_) | :wears(_)) == @book.accepts(room, Pair { owner })
+    }
+  }
+
   // A guest can only move the pair on their own mat, and only to their own feet.
   claim every owner, was in (old @pairs).places {
     @pairs.places[owner] == was or (was == :mat(room) and @pairs.places[owner] == :feet(room))

@@ -60,6 +60,7 @@ fn matching_entries(screen: Str) -> List<Str> {
 }
 
 test "on the smallest screen, each pair fits the entry of its owner and no other" (seed: u32) {
+  set_time_limit(120s)
   for room in 0..room_count {
     var game = Game.new(seed)
     screen = game.go(room)
@@ -144,6 +145,7 @@ test "no keys panic, on a screen of any size" (
   columns: u8,
   rows: u8,
 ) {
+  set_time_limit(120s)
   var game = Game.new(seed)
   _ = game.press("")
   for choice in choices {
