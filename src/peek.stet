@@ -19,9 +19,20 @@ pub fn Peek.rejects(self, pair: Pair) -> Bool {
   @reaction == :grumbles(pair) or @reaction == :complains(pair)
 }
 
+// Whether a guest who hasn't left looks out at this time: at any early call, every ten minutes
+// after it, and at the gong.
+pub spec fn is_due(guest: Guest, time: Int) -> Bool {
+  time == gong_time
+    or (guest.call is some(call)
+      and time >= call.time
+      and (time - call.time) % (10 * ticks_per_minute) == 0)
+}
+
 // The first time after `now` that a guest who hasn't left will look out. Everyone does at the gong.
 pub fn next_time(guest: Guest, now: Time) -> Time {
   claim if now < gong_time { result > now }
+  claim is_due(guest, result)
+  claim every sooner in now + 1..result { not is_due(guest, sooner) }
 
   call = guest.call else return gong_time
   if now < call.time { return call.time }
@@ -29,6 +40,13 @@ pub fn next_time(guest: Guest, now: Time) -> Time {
 }
 
 pub fn is_dressed(guest: Guest, now: Time) -> Bool {
+  // A guest is dressed for the gong, for a train, and for every peek after their first.
+  claim result
+    == (now == gong_time
+      or (guest.call is some(call) and call.has_train)
+      or any earlier in 0..now { is_due(guest, earlier) })
+
+  prove if guest.call is some(call) { is_due(guest, call.time) }
   now == gong_time or (guest.call is some(call) and (call.has_train or now > call.time))
 }
 
@@ -44,6 +62,11 @@ pub fn reaction(guest_book: Book, room: Room, found: Pair?, now: Time) -> Reacti
     other = guest_book.guests[pair.owner].clues
     (result is :approves(_) | :wears(_))
       == (own.size == other.size and own.luggage.style == other.luggage.style)
+  }
+
+  // Being dressed decides between wearing and approving, and between a complaint and a grumble.
+  claim if found is not none {
+    (result is :wears(_) | :complains(_)) == is_dressed(guest_book.guests[room], now)
   }
 
   // At the gong, everyone either leaves in shoes or has a complaint.

@@ -23,6 +23,10 @@ expect peek_times(none) == "7:00"
 expect peek_times(EarlyCall { time: 86 * ticks_per_minute, has_train: false })
   == "6:26 6:36 6:46 6:56 7:00"
 
+// A peek that falls on the gong counts once.
+expect peek_times(EarlyCall { time: 80 * ticks_per_minute, has_train: false })
+  == "6:20 6:30 6:40 6:50 7:00"
+
 test "a guest with a train acts at the first peek, and any other at the second" {
   guest_book = sample_book()
   for (room, call) in guest_book.calls() {
