@@ -102,6 +102,7 @@ fn Morning.open_door(edit self, room: Room, time: Time) {
   claim @peeks.size == old @peeks.size + 1 and @peeks[..old @peeks.size] == old @peeks
   claim @peeks.last() is some(last)
     and last.room == room
+    and last.time == time
     and (last.reaction is :rings_desk) == not (old @pairs).places.has(:mat(room))
 
   // A guest judges the pair that's really on their mat.
@@ -109,6 +110,15 @@ fn Morning.open_door(edit self, room: Room, time: Time) {
     if (old @pairs).places[owner] == :mat(room) and @peeks.last() is some(last) {
       (last.reaction is :approves(_) | :wears(_)) == @book.accepts(room, Pair { owner })
     }
+  }
+
+  claim @peeks.last() is some(last)
+    and last.reaction == peek.reaction(@book, room, (old @pairs).pair_at(:mat(room)), time)
+
+  // A guest who walks off takes the pair, and any other leaves it where it was.
+  claim every owner in 0..room_count {
+    @peeks.last() is some(last)
+      and (@pairs.places[owner] == :feet(room)) == (last.reaction == :wears(Pair { owner }))
   }
 
   // A guest can only move the pair on their own mat, and only to their own feet.
