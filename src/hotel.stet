@@ -38,12 +38,36 @@ pub fn clock_face(time: Time) -> Text {
 
 // Returns none on the stairs.
 pub fn Spot.room(self) -> Room? {
+  claim (result is none) == (@position is 0 | 6 | 12)
+
+  // Each door has one spot: ten to a floor, with the middle stairs after the fifth.
+  claim if result is some(room) {
+    @floor == room / 10 and @position == room % 10 + if room % 10 < 5 { 1 } else { 2 }
+  }
+
   if @position % stairs_spacing == 0 { return none }
   @floor * rooms_per_floor + @position - @position / stairs_spacing - 1
 }
 
 // Returns none if there's no way through.
 pub fn Spot.neighbor(self, direction: Direction) -> Spot? {
+  // A step leads to the next spot, and only the stairs lead to another floor.
+  claim (result is not none) == match direction {
+    :left => @position > 0
+    :right => @position < corridor_length - 1
+    :up => @room() is none and @floor < floor_count - 1
+    :down => @room() is none and @floor > 0
+  }
+
+  claim if result is some(next) {
+    (next.floor - @floor, next.position - @position) == match direction {
+      :left => (0, -1)
+      :right => (0, 1)
+      :up => (1, 0)
+      :down => (-1, 0)
+    }
+  }
+
   if direction.upward != 0 and @room() is not none { return none }
   Spot {
     floor: try Floor.of(@floor + direction.upward),

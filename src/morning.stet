@@ -3,7 +3,7 @@ import random { Rng }
 import ./book { Book, Pair }
 import ./hotel { Direction, Room, Spot, Time, gong_time, room_count }
 import ./peek { Peek }
-import ./whereabouts { Hand, Whereabouts }
+import ./whereabouts { Hand, Place, Whereabouts }
 
 const foot_of_main_stairs = Spot { floor: 0, position: 6 }
 const muddling_exchanges = 400
@@ -19,9 +19,31 @@ pub type Morning {
   claim every owner in 0..room_count {
     if @pairs.places[owner] is :feet(wearer) { @book.accepts(wearer, Pair { owner }) }
   }
+  // A pair that's worn stays on the same feet.
+  claim every method {
+    every owner, was in (old @pairs).places {
+      if was is :feet(_) { @pairs.places[owner] == was }
+    }
+  }
+  // No peek is lost or rewritten, the guests stay the same, and the clock never goes back.
+  claim every method {
+    (old @peeks).is_prefix_of(@peeks) and @book == old @book and @now >= old @now
+  }
+  // Nothing happens after the gong.
+  claim every pub method {
+    if old @now == gong_time { self == old self }
+  }
+
+// Each pair is where the porter left it, unless a guest has put it on from their own mat.
+spec fn Morning.follows_from(self, left: [Place]) -> Bool {
+  left.size == room_count and every owner, was in left {
+    @pairs.places[owner] == was or (was is :mat(room) and @pairs.places[owner] == :feet(room))
+  }
+}
 
 pub fn Morning.new(seed: Int) -> Morning {
   claim result.pairs.is_muddled()
+  claim result.now == 0 and result.peeks.is_empty()
 
   var rng = random.new(seed)
   guest_book = Book.new(edit rng)
@@ -65,6 +87,15 @@ pub fn Morning.next_peek(self, room: Room) -> Time? {
 
 // Walking into a wall takes no time.
 pub fn Morning.walk(edit self, direction: Direction) {
+  // The porter takes one step and moves no shoes. A flight up takes twice as long as any other.
+  claim if old @now < gong_time and (old @porter).neighbor(direction) is some(next) {
+    @porter == next
+      and @now == min(old @now + if direction is :up { 2 } else { 1 }, gong_time)
+      and @follows_from((old @pairs).places)
+  } else {
+    self == old self
+  }
+
   if @is_over() { return }
   @porter = @porter.neighbor(direction) else return
   @wait(direction.ticks)
@@ -73,6 +104,17 @@ pub fn Morning.walk(edit self, direction: Direction) {
 // Puts down what this hand holds, and picks up what was on the mat. If that moves nothing, it takes
 // no time.
 pub fn Morning.use_hand(edit self, hand: Hand) {
+  claim @porter == old @porter
+
+  // Pairs pass only between this hand and the mat where he stands.
+  claim if old @now < gong_time
+      and @porter.room() is some(room)
+      and ((old @pairs).places.has(:hand(hand)) or (old @pairs).places.has(:mat(room))) {
+    @now == old @now + 1 and @follows_from(traded((old @pairs).places, hand, room))
+  } else {
+    self == old self
+  }
+
   room = @porter.room() else return
   if @is_over() or (@pairs.pair_at(:hand(hand)) is none and @pairs.pair_at(:mat(room)) is none) {
     return
@@ -82,8 +124,23 @@ pub fn Morning.use_hand(edit self, hand: Hand) {
   @wait(1)
 }
 
+spec fn traded(places: [Place], hand: Hand, room: Room) -> [Place] {
+  places.map(place => {
+    if place == :hand(hand) {
+      :mat(room)
+    } else if place == :mat(room) {
+      :hand(hand)
+    } else {
+      place
+    }
+  })
+}
+
 // Lets time pass, as far as the gong.
 pub fn Morning.wait(edit self, ticks: Size) {
+  claim @now == min(old @now + ticks, gong_time) and @porter == old @porter
+  claim @follows_from((old @pairs).places)
+
   for _ in 0..ticks {
     if @is_over() { return }
     soon = @now + 1
