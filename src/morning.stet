@@ -19,6 +19,30 @@ pub type Morning {
   claim every owner in 0..room_count {
     if @pairs.places[owner] is :feet(wearer) { @book.accepts(wearer, Pair { owner }) }
   }
+  // Nobody has looked out but the guests who were due and still in, and each of those has.
+  claim every seen in @peeks {
+    0 < seen.time <= @now and should_peek(@book, @peeks, seen.room, seen.time)
+  }
+  claim every room in 0..room_count {
+    every time in 1..=@now {
+      if should_peek(@book, @peeks, room, time) { has_peeked(@peeks, room, time) }
+    }
+  }
+  // The peeks are in order, and none is there twice.
+  claim every b in 0..@peeks.size {
+    every a in 0..b { @peeks[a].is_before(@peeks[b]) }
+  }
+  // A pair is on a guest's feet just when that guest was seen to walk off in it.
+  claim every seen in @peeks {
+    if seen.reaction is :wears(pair) { @pairs.places[pair.owner] == :feet(seen.room) }
+  }
+  claim every owner, place in @pairs.places {
+    if place is :feet(wearer) {
+      any seen in @peeks {
+        seen.room == wearer and seen.reaction == :wears(Pair { owner })
+      }
+    }
+  }
   // A pair that's worn stays on the same feet.
   claim every method {
     every owner, was in (old @pairs).places {
@@ -33,6 +57,16 @@ pub type Morning {
   claim every pub method {
     if old @now == gong_time { self == old self }
   }
+
+spec fn should_peek(guest_book: Book, peeks: [Peek], room: Room, time: Int) -> Bool {
+  peek.is_due(guest_book.guests[room], time) and not any seen in peeks {
+    seen.room == room and seen.time < time and seen.reaction is :wears(_)
+  }
+}
+
+spec fn has_peeked(peeks: [Peek], room: Room, time: Int) -> Bool {
+  any seen in peeks { seen.room == room and seen.time == time }
+}
 
 // Each pair is where the porter left it, unless a guest has put it on from their own mat.
 spec fn Morning.follows_from(self, left: [Place]) -> Bool {
@@ -81,8 +115,15 @@ pub fn Morning.is_over(self) -> Bool { @now == gong_time }
 
 // Returns none once the guest has left.
 pub fn Morning.next_peek(self, room: Room) -> Time? {
-  if @pairs.pair_at(:feet(room)) is not none { return none }
-  peek.next_time(@book.guests[room], @now)
+  claim result
+    == if @pairs.places.has(:feet(room)) { none } else { peek.next_time(@book.guests[room], @now) }
+
+  peek_after(@book, @pairs, room, @now)
+}
+
+fn peek_after(guest_book: Book, pairs: Whereabouts, room: Room, now: Time) -> Time? {
+  if pairs.pair_at(:feet(room)) is not none { return none }
+  peek.next_time(guest_book.guests[room], now)
 }
 
 // Walking into a wall takes no time.
@@ -143,47 +184,78 @@ pub fn Morning.wait(edit self, ticks: Size) {
 
   for _ in 0..ticks {
     if @is_over() { return }
-    soon = @now + 1
-    for room in 0..room_count {
-      if @next_peek(room) == soon { @open_door(room, soon) }
-    }
-
-    @now = soon
+    @tick()
   }
 }
 
-fn Morning.open_door(edit self, room: Room, time: Time) {
-  proved require @pairs.pair_at(:feet(room)) is none
+// A Morning's claims don't hold partway through a tick, so its helpers get only some fields.
+fn Morning.tick(edit self) {
+  proved require @now < gong_time
+  claim @now == old @now + 1 and @porter == old @porter
+  claim @follows_from((old @pairs).places)
 
-  // The peek is recorded, and it's a ring at the desk just when the mat was empty.
-  claim @peeks.size == old @peeks.size + 1 and @peeks[..old @peeks.size] == old @peeks
-  claim @peeks.last() is some(last)
-    and last.room == room
-    and last.time == time
-    and (last.reaction is :rings_desk) == not (old @pairs).places.has(:mat(room))
+  soon = @now + 1
+  for room in 0..room_count {
+    invariant (old @peeks).is_prefix_of(@peeks)
+    invariant every seen in @peeks {
+      0 < seen.time and (seen.time < soon or (seen.time == soon and seen.room < room))
+    }
 
-  // A guest judges the pair that's really on their mat.
-  claim every owner in 0..room_count {
-    if (old @pairs).places[owner] == :mat(room) and @peeks.last() is some(last) {
-      (last.reaction is :approves(_) | :wears(_)) == @book.accepts(room, Pair { owner })
+    invariant every seen in @peeks {
+      if seen.reaction is :wears(pair) { @pairs.places[pair.owner] == :feet(seen.room) }
+    }
+
+    invariant every owner, place in @pairs.places {
+      if place is :feet(wearer) {
+        any seen in @peeks {
+          seen.room == wearer and seen.reaction == :wears(Pair { owner })
+        }
+      }
+    }
+
+    invariant every seen in @peeks { should_peek(@book, @peeks, seen.room, seen.time) }
+    invariant every done in 0..room {
+      if should_peek(@book, @peeks, done, soon) { has_peeked(@peeks, done, soon) }
+    }
+
+    invariant every b in 0..@peeks.size {
+      every a in 0..b { @peeks[a].is_before(@peeks[b]) }
+    }
+
+    if peek_after(@book, @pairs, room, @now) == soon {
+      @peeks.push(open_door(@book, edit @pairs, room, soon))
     }
   }
 
-  claim @peeks.last() is some(last)
-    and last.reaction == peek.reaction(@book, room, (old @pairs).pair_at(:mat(room)), time)
+  @now = soon
+}
+
+fn open_door(guest_book: Book, edit pairs: Whereabouts, room: Room, time: Time) -> Peek {
+  proved require pairs.pair_at(:feet(room)) is none
+
+  // It's a ring at the desk just when the mat was empty.
+  claim result.room == room and result.time == time
+  claim (result.reaction is :rings_desk) == not (old pairs).places.has(:mat(room))
+
+  // A guest judges the pair that's really on their mat.
+  claim result.reaction == peek.reaction(guest_book, room, (old pairs).pair_at(:mat(room)), time)
+  claim every owner in 0..room_count {
+    if (old pairs).places[owner] == :mat(room) {
+      (result.reaction is :approves(_) | :wears(_)) == guest_book.accepts(room, Pair { owner })
+    }
+  }
 
   // A guest who walks off takes the pair, and any other leaves it where it was.
   claim every owner in 0..room_count {
-    @peeks.last() is some(last)
-      and (@pairs.places[owner] == :feet(room)) == (last.reaction == :wears(Pair { owner }))
+    (pairs.places[owner] == :feet(room)) == (result.reaction == :wears(Pair { owner }))
   }
 
   // A guest can only move the pair on their own mat, and only to their own feet.
-  claim every owner, was in (old @pairs).places {
-    @pairs.places[owner] == was or (was == :mat(room) and @pairs.places[owner] == :feet(room))
+  claim every owner, was in (old pairs).places {
+    pairs.places[owner] == was or (was == :mat(room) and pairs.places[owner] == :feet(room))
   }
 
-  reaction = peek.reaction(@book, room, @pairs.pair_at(:mat(room)), time)
-  if reaction is :wears(_) { @pairs.exchange(:mat(room), :feet(room)) }
-  @peeks.push(Peek { time, room, reaction })
+  reaction = peek.reaction(guest_book, room, pairs.pair_at(:mat(room)), time)
+  if reaction is :wears(_) { pairs.exchange(:mat(room), :feet(room)) }
+  Peek { time, room, reaction }
 }

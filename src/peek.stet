@@ -13,6 +13,11 @@ pub type Reaction =
 
 pub data Peek { time: Time, room: Room, reaction: Reaction }
 
+// Guests who look out at the same time do so in the order of their rooms.
+pub spec fn Peek.is_before(self, other: Peek) -> Bool {
+  @time < other.time or (@time == other.time and @room < other.room)
+}
+
 pub fn Peek.is_complaint(self) -> Bool { @reaction is :rings_desk | :complains(_) }
 
 pub fn Peek.rejects(self, pair: Pair) -> Bool {
