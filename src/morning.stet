@@ -32,6 +32,10 @@ pub type Morning {
   claim every b in 0..@peeks.size {
     every a in 0..b { @peeks[a].is_before(@peeks[b]) }
   }
+  // Each guest reacted by the rules to what they found.
+  claim every seen in @peeks {
+    seen.reaction == peek.reaction(@book, seen.room, seen.found(), seen.time)
+  }
   // A pair is on a guest's feet just when that guest was seen to walk off in it.
   claim every seen in @peeks {
     if seen.reaction is :wears(pair) { @pairs.places[pair.owner] == :feet(seen.room) }
@@ -68,10 +72,14 @@ spec fn has_peeked(peeks: [Peek], room: Room, time: Int) -> Bool {
   any seen in peeks { seen.room == room and seen.time == time }
 }
 
-// Each pair is where the porter left it, unless a guest has put it on from their own mat.
-spec fn Morning.follows_from(self, left: [Place]) -> Bool {
+// The porter left the pairs in these places at `since`, and only guests have acted after that. Each
+// found just what he left on their mat, and no pair has moved but from a mat to that guest's feet.
+spec fn Morning.follows_from(self, left: [Place], since: Time) -> Bool {
   left.size == room_count and every owner, was in left {
-    @pairs.places[owner] == was or (was is :mat(room) and @pairs.places[owner] == :feet(room))
+    (@pairs.places[owner] == was or (was is :mat(room) and @pairs.places[owner] == :feet(room)))
+      and every seen in @peeks {
+        if seen.time > since { (seen.found() == Pair { owner }) == (was == :mat(seen.room)) }
+      }
   }
 }
 
@@ -132,7 +140,7 @@ pub fn Morning.walk(edit self, direction: Direction) {
   claim if old @now < gong_time and (old @porter).neighbor(direction) is some(next) {
     @porter == next
       and @now == min(old @now + if direction is :up { 2 } else { 1 }, gong_time)
-      and @follows_from((old @pairs).places)
+      and @follows_from((old @pairs).places, old @now)
   } else {
     self == old self
   }
@@ -151,7 +159,7 @@ pub fn Morning.use_hand(edit self, hand: Hand) {
   claim if old @now < gong_time
       and @porter.room() is some(room)
       and ((old @pairs).places.has(:hand(hand)) or (old @pairs).places.has(:mat(room))) {
-    @now == old @now + 1 and @follows_from(traded((old @pairs).places, hand, room))
+    @now == old @now + 1 and @follows_from(traded((old @pairs).places, hand, room), old @now)
   } else {
     self == old self
   }
@@ -180,7 +188,7 @@ spec fn traded(places: [Place], hand: Hand, room: Room) -> [Place] {
 // Lets time pass, as far as the gong.
 pub fn Morning.wait(edit self, ticks: Size) {
   claim @now == min(old @now + ticks, gong_time) and @porter == old @porter
-  claim @follows_from((old @pairs).places)
+  claim @follows_from((old @pairs).places, old @now)
 
   for _ in 0..ticks {
     if @is_over() { return }
@@ -192,7 +200,7 @@ pub fn Morning.wait(edit self, ticks: Size) {
 fn Morning.tick(edit self) {
   proved require @now < gong_time
   claim @now == old @now + 1 and @porter == old @porter
-  claim @follows_from((old @pairs).places)
+  claim @follows_from((old @pairs).places, old @now)
 
   soon = @now + 1
   for room in 0..room_count {

@@ -18,6 +18,14 @@ pub spec fn Peek.is_before(self, other: Peek) -> Bool {
   @time < other.time or (@time == other.time and @room < other.room)
 }
 
+// The pair that the guest says was on their mat.
+pub spec fn Peek.found(self) -> Pair? {
+  match @reaction {
+    :rings_desk => none
+    :approves(pair) | :wears(pair) | :grumbles(pair) | :complains(pair) => pair
+  }
+}
+
 pub fn Peek.is_complaint(self) -> Bool { @reaction is :rings_desk | :complains(_) }
 
 pub fn Peek.rejects(self, pair: Pair) -> Bool {
