@@ -121,6 +121,19 @@ fn lookalike(guest_book: Book, room: Room) -> Pair? {
 
 pub fn Morning.is_over(self) -> Bool { @now == gong_time }
 
+// By the gong, a guest has either left in some shoes or has just complained, and never both.
+pub proof fn shod_or_complaining(today: Morning, room: Room) {
+  require today.now == gong_time
+  claim today.pairs.places.has(:feet(room)) != any seen in today.peeks {
+    seen.room == room and seen.time == gong_time and seen.reaction is :rings_desk | :complains(_)
+  }
+
+  if not today.pairs.places.has(:feet(room)) {
+    prove should_peek(today.book, today.peeks, room, gong_time)
+    prove has_peeked(today.peeks, room, gong_time)
+  }
+}
+
 // Returns none once the guest has left.
 pub fn Morning.next_peek(self, room: Room) -> Time? {
   claim result

@@ -1,6 +1,6 @@
 // The manager's list of swaps and complaints.
 import ./book { Book, Pair }
-import ./hotel { Room, clock_face, door_number, room_count }
+import ./hotel { Room, clock_face, door_number, gong_time, room_count }
 import ./morning { Morning }
 import ./peek { Peek }
 
@@ -15,8 +15,26 @@ pub fn Report.new(today: Morning) -> Report {
     if is_swap(today, other) { result.swaps.has(other) }
   }
 
+  // No swap is listed twice.
+  claim every b in 0..result.swaps.size {
+    every a in 0..b { result.swaps[a].pair.owner < result.swaps[b].pair.owner }
+  }
+
   claim result.complaints
     == today.peeks.filter(seen => seen.reaction is :rings_desk | :complains(_))
+
+  claim result.in_own_shoes
+    == range_list(0, room_count).count(room => today.pairs.places[room] == :feet(room))
+
+  // At the gong, a guest who isn't in their own shoes is on the list, and no other has a swap or
+  // complains then.
+  claim if today.now == gong_time {
+    every room in 0..room_count {
+      (today.pairs.places[room] != :feet(room))
+        == (result.swaps.any(listed => listed.wearer == room)
+          or result.complaints.any(seen => seen.room == room and seen.time == gong_time))
+    }
+  }
 
   var in_own_shoes: Size = 0, swaps = List<Swap>()
   for owner in 0..room_count {
@@ -32,7 +50,23 @@ pub fn Report.new(today: Morning) -> Report {
     }
   }
 
-  Report { in_own_shoes, swaps, complaints: today.peeks.filter(seen => seen.is_complaint()) }
+  prove every owner, place in today.pairs.places {
+    if place is :feet(wearer) and wearer != owner {
+      swaps.has(Swap { wearer, pair: Pair { owner } })
+    }
+  }
+
+  complaints = today.peeks.filter(seen => seen.is_complaint())
+  prove every room in 0..room_count {
+    if today.now == gong_time {
+      today.pairs.places.has(:feet(room))
+        != complaints.any(seen => seen.room == room and seen.time == gong_time)
+    }
+  } by {
+    morning.shod_or_complaining(today, room)
+  }
+
+  Report { in_own_shoes, swaps, complaints }
 }
 
 spec fn is_swap(today: Morning, listed: Swap) -> Bool {

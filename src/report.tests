@@ -17,15 +17,32 @@ test "a swap is listed, and so is the complaint of the guest it leaves shoeless"
     == ["7:00 Mrs Quill (104) complains of a stranger's size 8 dancing shoes."]
 }
 
+test "the verdict follows the count, and only a spotless morning is praised" {
+  (fewest, most, words) = each(
+    (40, 40, "got their own in the end"),
+    (36, 39, "These things happen"),
+    (25, 35, "out of your wages"),
+    (10, 24, "on pots"),
+    (0, 9, "Leave your cap"),
+  )
+  in_own_shoes = each(fewest..=most)
+  rings = each(0, 1, 100)
+  complaints = List.filled(rings, Peek { time: gong_time, room: 0, reaction: :rings_desk })
+  outcome = Report { in_own_shoes, swaps: [], complaints }
+  expect outcome.verdict()
+    .contains(if in_own_shoes == 40 and rings == 0 { "Splendid" } else { words })
+}
+
 type Pause = Int where 0 <= it <= 40
-type Move = walk(Direction) | visit(Room, Hand) | pause(Pause)
+
+// Chance visits seldom bring a pair to its owner, so take_home does.
+type Move = walk(Direction) | visit(Room, Hand) | take_home(Room, Hand) | pause(Pause)
+
+data PlainList { in_own_shoes: Int, swaps: List<(Int, Int)>, complaints: List<(Int, Int)> }
 
 // Works the list out from the rules, given which pair (by its owner) was on each mat at each tick.
-fn plain_list(
-  guest_book: Book,
-  mats_by_tick: [List<Int?>],
-) -> (List<(Int, Int)>, List<(Int, Int)>) {
-  var swaps = List<(Int, Int)>(), complaints = List<(Int, Int)>()
+fn plain_list(guest_book: Book, mats_by_tick: [List<Int?>]) -> PlainList {
+  var in_own_shoes = 0, swaps = List<(Int, Int)>(), complaints = List<(Int, Int)>()
   for room, guest in guest_book.guests {
     var time: Int = guest.call?.time else 480, is_dressed = guest.call?.has_train else true
     loop {
@@ -33,7 +50,7 @@ fn plain_list(
         found = guest_book.guests[owner].clues
         fits = found.size == guest.clues.size and found.luggage.style == guest.clues.luggage.style
         if is_dressed and fits {
-          if owner != room { swaps.push((owner, room)) }
+          if owner == room { in_own_shoes += 1 } else { swaps.push((owner, room)) }
           break
         }
 
@@ -47,7 +64,7 @@ fn plain_list(
     }
   }
 
-  (swaps.sorted(), complaints.sorted())
+  PlainList { in_own_shoes, swaps: swaps.sorted(), complaints: complaints.sorted() }
 }
 
 // Records the mats for the ticks that one action took. A pair that was put on during it was on its
@@ -68,6 +85,14 @@ fn act(edit today: Morning, edit mats_by_tick: List<List<Int?>>, action: fn(edit
   record(edit mats_by_tick, before, today)
 }
 
+fn visit(edit today: Morning, edit mats_by_tick: List<List<Int?>>, room: Room, hand: Hand) {
+  for direction in errands.route(today.porter, room) {
+    act(edit today, edit mats_by_tick, (edit day) => day.walk(direction))
+  }
+
+  act(edit today, edit mats_by_tick, (edit day) => day.use_hand(hand))
+}
+
 test "whatever the porter does, the list matches a plain reading of the rules" (
   seed: u32,
   moves: List<Move>,
@@ -77,19 +102,18 @@ test "whatever the porter does, the list matches a plain reading of the rules" (
     match move {
       :walk(direction) => act(edit today, edit mats, (edit day) => day.walk(direction))
       :pause(ticks) => act(edit today, edit mats, (edit day) => day.wait(ticks))
-      :visit(room, hand) => {
-        for direction in errands.route(today.porter, room) {
-          act(edit today, edit mats, (edit day) => day.walk(direction))
-        }
-
-        act(edit today, edit mats, (edit day) => day.use_hand(hand))
+      :visit(room, hand) => visit(edit today, edit mats, room, hand)
+      :take_home(owner, hand) => if today.pairs.places[owner] is :mat(room) {
+        visit(edit today, edit mats, room, hand)
+        visit(edit today, edit mats, owner, hand)
       }
     }
   }
 
   act(edit today, edit mats, (edit day) => day.wait(gong_time))
   outcome = Report.new(today)
-  (swaps, complaints) = plain_list(today.book, mats)
-  expect outcome.swaps.map(listed => (Int(listed.pair.owner), Int(listed.wearer))) == swaps
-  expect outcome.complaints.map(seen => (Int(seen.time), Int(seen.room))) == complaints
+  plain = plain_list(today.book, mats)
+  expect outcome.in_own_shoes == plain.in_own_shoes
+  expect outcome.swaps.map(listed => (Int(listed.pair.owner), Int(listed.wearer))) == plain.swaps
+  expect outcome.complaints.map(seen => (Int(seen.time), Int(seen.room))) == plain.complaints
 }
