@@ -20,6 +20,8 @@ pub type App {
   pub readonly examined: Pair? = none,
   handled: Set<Pair> = Set(),
 }
+  // Looking and chalking take no time, and move nothing.
+  claim every method except [walk, use_hand, wait_a_minute, wait_for_gong] { @today == old @today }
 
 pub fn App.new(seed: u32) -> App { App { seed, today: Morning.new(seed) } }
 

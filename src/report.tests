@@ -1,5 +1,6 @@
 import ./errands
 import ./hotel { Direction, gong_time }
+import ./peek { Reaction }
 import ./whereabouts { Hand }
 
 test "a swap is listed, and so is the complaint of the guest it leaves shoeless" {
@@ -15,6 +16,20 @@ test "a swap is listed, and so is the complaint of the guest it leaves shoeless"
   owners = outcome.complaints.filter(seen => seen.room == first.pair.owner)
   expect owners.map(seen => peek_line(today.book, seen))
     == ["7:00 Mrs Quill (104) complains of a stranger's size 8 dancing shoes."]
+}
+
+test "each reaction has its own words" {
+  guest_book = Morning.new(1).book
+  (own, other) = (Pair { owner: 3 }, Pair { owner: 9 })
+  (reaction, deed) = each(
+    (Reaction.rings_desk, "rings the desk: \"My mat is empty!\""),
+    (:approves(own), "nods at the size 10 bed slippers, and goes to dress."),
+    (:wears(own), "walks off in the size 10 bed slippers."),
+    (:grumbles(other), "grumbles: \"Mine are size 10 bed slippers.\""),
+    (:complains(other), "complains of a stranger's size 11 dancing shoes."),
+  )
+  expect peek_line(guest_book, Peek { time: 60, room: 3, reaction })
+    == "5:15 Mrs Quill (104) {deed}"
 }
 
 test "the verdict follows the count, and only a spotless morning is praised" {

@@ -3,6 +3,8 @@ import ./balance
 import ./clues { Luggage, Remark, Trade }
 import ./errands
 import ./hotel { Room, door_number, room_count }
+import ./morning { Morning }
+import ./report { Report }
 
 type Game { state: App, session: ui.Session }
 
@@ -184,4 +186,62 @@ test "a whole morning can be won from the keyboard" {
   screen = game.press("gy")
   expect screen.contains("40 of 40 guests left in their own shoes. 0 swaps, 0 complaints.")
   expect screen.contains("Splendid") and screen.count("None.") == 2
+}
+
+table Input   | keys: Str {
+  left        | "h"
+  right       | "l"
+  up          | "k"
+  down        | "j"
+  left_hand   | "z"
+  right_hand  | "x"
+  minute      | "."
+  look        | "\t"
+  chalk       | "3"
+  read_book   | "bl.zb"
+  read_help   | "?l.z?"
+  almost_wait | "gl.zn"
+}
+
+type Inputs = List<Input> where it.size <= 60
+
+test "the keys do to the morning just what they say" (seed: u32, inputs: Inputs) {
+  set_time_limit(120s)
+  var game = Game.new(seed), today = Morning.new(seed)
+  for input in inputs {
+    match input {
+      :left => today.walk(:left)
+      :right => today.walk(:right)
+      :up => today.walk(:up)
+      :down => today.walk(:down)
+      :left_hand => today.use_hand(:left)
+      :right_hand => today.use_hand(:right)
+      :minute => today.wait(4)
+      :look | :chalk | :read_book | :read_help | :almost_wait => {}
+    }
+
+    _ = game.press(input.keys)
+    expect game.state.today == today
+  }
+}
+
+test "the last screen has each line of the list once, in order" (seed: u32, inputs: Inputs) {
+  set_time_limit(120s)
+  var game = Game.new(seed)
+  _ = game.press(inputs.map(input => "{input.keys}").join("") + "gy")
+  game.session.resize((80, 170))
+  screen = game.press("")
+
+  guest_book = game.state.today.book
+  outcome = Report.new(game.state.today)
+  expect screen.contains(
+    "{outcome.in_own_shoes} of 40 guests left in their own shoes. {outcome.tally()}."
+  )
+  expect screen.contains(outcome.verdict())
+
+  // Only the lines of the list have a door number in parentheses.
+  listed = screen.lines().filter(line => line.contains("("))
+  expect listed.map(line => "{line.replace("│", "").trim()}")
+    == outcome.swaps.map(swapped => swapped.line(guest_book))
+      + outcome.complaints.map(seen => report.peek_line(guest_book, seen))
 }
