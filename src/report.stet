@@ -112,3 +112,11 @@ pub fn peek_line(guest_book: Book, seen: Peek) -> Text {
 
   "{clock_face(seen.time)} {guest_label(guest_book, seen.room)} {deed}"
 }
+
+// What's overheard of a guest who accepts a pair is the same whichever pair that is.
+pub proof fn owner_is_not_overheard(guest_book: Book, seen: Peek, one: Pair, other: Pair) {
+  claim peek_line(guest_book, Peek { ..seen, reaction: :approves(one) })
+    == peek_line(guest_book, Peek { ..seen, reaction: :approves(other) })
+  claim peek_line(guest_book, Peek { ..seen, reaction: :wears(one) })
+    == peek_line(guest_book, Peek { ..seen, reaction: :wears(other) })
+}

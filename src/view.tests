@@ -1,10 +1,13 @@
 // A Session runs the view with no terminal.
+import extra/tui
 import ./balance
+import ./book { Pair }
 import ./clues { Luggage, Remark, Trade }
 import ./errands
 import ./hotel { Room, door_number, room_count }
 import ./morning { Morning }
 import ./report { Report }
+import ./shoes { Mud, Wear }
 
 type Game { state: App, session: ui.Session }
 
@@ -12,11 +15,13 @@ fn Game.new(seed: u32 = 1, size: (Int, Int) = (80, 24)) -> Game {
   Game { state: App.new(seed), session: ui.Session.new(size) }
 }
 
-// Returns the text on the screen after these keys are typed.
-fn Game.press(edit self, keys: Str) -> Text {
+fn Game.frame_after(edit self, keys: Str) -> tui.Frame {
   @session.send_keys(keys, uses_alt: false)
-  @session.render((edit provider) => with ui.View = edit provider { show(edit @state) }).text()
+  @session.render((edit provider) => with ui.View = edit provider { show(edit @state) })
 }
+
+// Returns the text on the screen after these keys are typed.
+fn Game.press(edit self, keys: Str) -> Text { @frame_after(keys).text() }
 
 fn screen_after(keys: Str) -> Text {
   var game = Game.new()
@@ -244,4 +249,71 @@ test "the last screen has each line of the list once, in order" (seed: u32, inpu
   expect listed.map(line => "{line.replace("│", "").trim()}")
     == outcome.swaps.map(swapped => swapped.line(guest_book))
       + outcome.complaints.map(seen => report.peek_line(guest_book, seen))
+}
+
+test "mud and wear are shown for the pairs within reach, and no others" (
+  seed: u32,
+  inputs: Inputs,
+) {
+  set_time_limit(120s)
+  var game = Game.new(seed)
+  for input in inputs {
+    screen = game.press(input.keys)
+    today = game.state.today
+    var near = List<shoes.Shoes>()
+    for owner, place in today.pairs.places {
+      if place is :hand(_) or (place is :mat(room) and today.porter.room() == room) {
+        near.push(today.book.shoes(Pair { owner }))
+      }
+    }
+
+    expect Mud.all.all(mud => screen.count(mud.words) == near.count(pair => pair.mud == mud))
+    expect Wear.all.all(wear => screen.count(wear.words) == near.count(pair => pair.wear == wear))
+  }
+}
+
+// Fetches a guest's own pair in the left hand and a lookalike in the right. Leaves one of them at
+// the guest's door, and ends on the stairs with empty hands.
+fn game_after_leaving(own: Pair, lookalike: Pair, is_swapped: Bool) -> Game {
+  var game = Game.new()
+  own_mat = errands.mat_of(game.state.today, own)
+  lookalike_mat = errands.mat_of(game.state.today, lookalike)
+  (given, kept) = if is_swapped { ("x", "z") } else { ("z", "x") }
+  visits = [
+    (own_mat, "z"),
+    (lookalike_mat, "x"),
+    (own.owner, given),
+    (lookalike_mat, kept),
+    (own_mat, given),
+  ]
+  for (room, key) in visits {
+    _ = game.go(room)
+    _ = game.press(key)
+  }
+
+  while game.state.today.porter.room() is not none { _ = game.press("h") }
+  game
+}
+
+test "no screen gives a swap away before the gong" {
+  set_time_limit(120s)
+
+  // The first of these guests goes back in to dress, and the second has a train.
+  (own, lookalike) =
+    each((Pair { owner: 34 }, Pair { owner: 1 }), (Pair { owner: 20 }, Pair { owner: 11 }))
+  var right = game_after_leaving(own, lookalike, false)
+  var wrong = game_after_leaving(own, lookalike, true)
+  while not right.state.today.is_over() {
+    for keys in ["", "b", "b"] {
+      expect right.frame_after(keys).runs() == wrong.frame_after(keys).runs()
+    }
+
+    _ = right.press(".")
+    _ = wrong.press(".")
+  }
+
+  expect right.state.today.pairs.pair_at(:feet(own.owner)) == own
+  expect wrong.state.today.pairs.pair_at(:feet(own.owner)) == lookalike
+  swap_line = "({door_number(own.owner)}) left in the"
+  expect wrong.press("").contains(swap_line) and not right.press("").contains(swap_line)
 }
