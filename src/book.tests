@@ -33,3 +33,9 @@ test "twelve guests rise early, in order, and six of them have trains" (seed: u3
   expect calls.size == 12 and calls.count(call => call.has_train) == 6
   expect calls.map(call => call.time).is_sorted()
 }
+
+test "they rise from 5:15 to 6:38, and every second one has a train" (seed: u32) {
+  calls = book_for(seed).calls().map(((_, call)) => call)
+  expect hotel.clock_face(calls[0].time) == "5:15" and hotel.clock_face(calls[11].time) == "6:38"
+  for rank, call in calls { expect call.has_train == (rank % 2 == 1) }
+}

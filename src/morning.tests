@@ -82,3 +82,14 @@ test "everyone has looked out by the gong, and nothing happens after it" (seed: 
   today.wait(1)
   expect today == ended
 }
+
+test "every third early riser usually starts with a plausible pair" {
+  rank = each(2, 5, 8, 11)
+  mornings = List.filled_by(100, seed => Morning.new(seed))
+  tempted = mornings.count(today => {
+    (room, _) = today.book.calls()[rank]
+    today.pairs.pair_at(:mat(room)) is some(pair) and today.book.accepts(room, pair)
+  })
+
+  expect tempted >= 75
+}
