@@ -1,7 +1,7 @@
 // A Session runs the view with no terminal.
 import extra/tui
 import ./balance
-import ./book { Pair }
+import ./book { Guest, Pair }
 import ./clues { Luggage, Remark, Trade }
 import ./errands
 import ./hotel { Room, door_number, room_count }
@@ -316,4 +316,63 @@ test "no screen gives a swap away before the gong" {
   expect wrong.state.today.pairs.pair_at(:feet(own.owner)) == lookalike
   swap_line = "({door_number(own.owner)}) left in the"
   expect wrong.press("").contains(swap_line) and not right.press("").contains(swap_line)
+}
+
+// What's drawn on the mat below a door, on the smallest screen.
+fn drawn_mat(screen: Str, room: Room) -> Text {
+  line = screen.lines()[8 - 2 * (room / 10)]
+  left = 4 + 7 * (room % 10) + 3 * (room % 10 / 5)
+  line.char_list()[left..left + 5].map(char => "{char}").join("")
+}
+
+test "every mat shows the size and style of the pair that's on it" (seed: u32, inputs: Inputs) {
+  set_time_limit(120s)
+  var game = Game.new(seed)
+  screen = game.press(inputs.map(input => "{input.keys}").join(""))
+  today = game.state.today
+  for room in 0..room_count {
+    expected: Text = if today.pairs.pair_at(:mat(room)) is some(pair) {
+      seen = today.book.shoes(pair)
+      "{look.shape(seen.style)} {seen.size}".trim()
+    } else {
+      "░░░░░"
+    }
+
+    expect drawn_mat(screen, room).replace("✓", " ").trim() == expected
+  }
+}
+
+test "the whole book gives each guest their own size and clues" (seed: u32) {
+  set_time_limit(120s)
+  var game = Game.new(seed, size: (80, 50))
+  lines = game.press("b").lines().map(line => line.words().list().join(" "))
+  for room in 0..room_count {
+    Guest { name, clues, .. } = game.state.today.book.guests[room]
+    expect lines.any(line => {
+      line.starts_with("{clues.size} {door_number(room)} {name} ")
+        and line.contains("{clues.luggage.words} {clues.trade.words} {clues.remark.words}")
+    })
+  }
+}
+
+test "a guest who has looked out gets a star, and a new place among those up next" {
+  // Room 305 first peeks at 5:15, 110 at 5:25 and 409 at 5:34.
+  (minutes, first, second) = each(
+    (14, "5:15 305", "5:25* 110"),
+    (15, "5:25* 110", "5:25* 305"),
+    (25, "5:34 409", "5:35* 110"),
+  )
+  screen = screen_after(".".repeat(minutes))
+  (_, some(rest)) =
+    screen.cut_text("Up next: {first}") else panic("{first} isn't first in {screen}")
+  expect rest.lines()[0].contains(second)
+}
+
+test "a ring at the desk is counted at the top, and a grumble isn't" {
+  var game = Game.new()
+  _ = game.go(24)
+  (keys, count, heard) =
+    each(("z", "1 complaint", "rings the desk"), ("", "0 complaints", "grumbles"))
+  screen = game.press(keys + ".".repeat(15))
+  expect screen.lines()[0].contains(" {count}") and screen.count(heard) == 1
 }
