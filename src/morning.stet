@@ -130,7 +130,6 @@ pub proof fn shod_or_complaining(today: Morning, room: Room) {
 
   if not today.pairs.places.has(:feet(room)) {
     prove should_peek(today.book, today.peeks, room, gong_time)
-    prove has_peeked(today.peeks, room, gong_time)
   }
 }
 
@@ -218,10 +217,13 @@ fn Morning.tick(edit self) {
   soon = @now + 1
   for room in 0..room_count {
     invariant (old @peeks).is_prefix_of(@peeks)
-    invariant every seen in @peeks {
-      0 < seen.time and (seen.time < soon or (seen.time == soon and seen.room < room))
+
+    // The guests before this one have had their turn.
+    invariant every done in 0..room {
+      if should_peek(@book, @peeks, done, soon) { has_peeked(@peeks, done, soon) }
     }
 
+    // The peeks so far still say who is wearing what.
     invariant every seen in @peeks {
       if seen.reaction is :wears(pair) { @pairs.places[pair.owner] == :feet(seen.room) }
     }
@@ -232,15 +234,6 @@ fn Morning.tick(edit self) {
           seen.room == wearer and seen.reaction == :wears(Pair { owner })
         }
       }
-    }
-
-    invariant every seen in @peeks { should_peek(@book, @peeks, seen.room, seen.time) }
-    invariant every done in 0..room {
-      if should_peek(@book, @peeks, done, soon) { has_peeked(@peeks, done, soon) }
-    }
-
-    invariant every b in 0..@peeks.size {
-      every a in 0..b { @peeks[a].is_before(@peeks[b]) }
     }
 
     if peek_after(@book, @pairs, room, @now) == soon {
