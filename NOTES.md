@@ -19,6 +19,7 @@
 - A step, a flight down or a use of a hand takes 15 seconds, and a flight up takes 30. Anything that moves neither the porter nor a pair is free, apart from waiting.
 - A full hand can trade its pair for the one on a mat in one move.
 - Twelve guests rise early, from 5:15 to 6:38, and every second one has a train. Each peeks every ten minutes until they leave.
+- Guests who look out at the same time do so in the order of their rooms, and see what the move that ends then has left on the mat.
 - Every ring at the desk counts as a complaint, and so does every rejection by a dressed guest, even if they've complained before. A grumble doesn't.
 - Every third early riser usually starts with a plausible pair that isn't theirs.
 - A pair that's been worn away can't be got back. Swaps aren't revealed until the end.
