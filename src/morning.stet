@@ -218,7 +218,12 @@ fn Morning.tick(edit self) {
   for room in 0..room_count {
     invariant (old @peeks).is_prefix_of(@peeks)
 
-    // The guests before this one have had their turn.
+    // Only the guests before this one have had their turn.
+    invariant every seen in @peeks {
+      0 < seen.time and (seen.time < soon or (seen.time == soon and seen.room < room))
+    }
+
+    // Each of those who was due has looked out.
     invariant every done in 0..room {
       if should_peek(@book, @peeks, done, soon) { has_peeked(@peeks, done, soon) }
     }
