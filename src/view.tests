@@ -376,3 +376,17 @@ test "a ring at the desk is counted at the top, and a grumble isn't" {
   screen = game.press(keys + ".".repeat(15))
   expect screen.lines()[0].contains(" {count}") and screen.count(heard) == 1
 }
+
+// What's written on a door, on the smallest screen: any arrow, its number and its mark.
+fn drawn_door(screen: Str, room: Room) -> Text {
+  line = screen.lines()[7 - 2 * (room / 10)]
+  left = 4 + 7 * (room % 10) + 3 * (room % 10 / 5)
+  line.char_list()[left..left + 5].map(char => "{char}").join("")
+}
+
+test "a guest who has left can be told from a sleeper whose mat is empty, without color" {
+  // The porter takes the pair from 106, and 404 leaves for a train at 5:59.
+  screen = screen_after("lz" + ".".repeat(60))
+  expect drawn_mat(screen, 5) == drawn_mat(screen, 33)
+  expect drawn_door(screen, 5) == " 106 " and drawn_door(screen, 33) == " 404-"
+}
