@@ -318,16 +318,30 @@ test "no screen gives a swap away before the gong" {
   expect wrong.press("").contains(swap_line) and not right.press("").contains(swap_line)
 }
 
-// What's drawn on the mat below a door, on the smallest screen.
-fn drawn_mat(screen: Str, room: Room) -> Text {
-  line = screen.lines()[8 - 2 * (room / 10)]
+fn has_roof(screen: Str) -> Bool { screen.contains("H O T E L") }
+
+// A room's five columns in the hotel, this many rows above its mat.
+fn drawn(screen: Str, room: Room, above_mat: Int) -> Text {
+  (ground_row, storey) = if has_roof(screen) { (13, 3) } else { (8, 2) }
+  line = screen.lines()[ground_row - storey * (room / 10) - above_mat]
   left = 4 + 7 * (room % 10) + 3 * (room % 10 / 5)
   line.char_list()[left..left + 5].map(char => "{char}").join("")
 }
 
-test "every mat shows the size and style of the pair that's on it" (seed: u32, inputs: Inputs) {
+fn drawn_mat(screen: Str, room: Room) -> Text { drawn(screen, room, 0) }
+
+// Any arrow, the door's number and its mark.
+fn drawn_door(screen: Str, room: Room) -> Text {
+  drawn(screen, room, if has_roof(screen) { 2 } else { 1 })
+}
+
+test "every mat shows the size and style of the pair that's on it" (
+  seed: u32,
+  is_tall: Bool,
+  inputs: Inputs,
+) {
   set_time_limit(120s)
-  var game = Game.new(seed)
+  var game = Game.at(seed, 0, is_tall)
   screen = game.press(inputs.map(input => "{input.keys}").join(""))
   today = game.state.today
   for room in 0..room_count {
@@ -377,16 +391,59 @@ test "a ring at the desk is counted at the top, and a grumble isn't" {
   expect screen.lines()[0].contains(" {count}") and screen.count(heard) == 1
 }
 
-// What's written on a door, on the smallest screen: any arrow, its number and its mark.
-fn drawn_door(screen: Str, room: Room) -> Text {
-  line = screen.lines()[7 - 2 * (room / 10)]
-  left = 4 + 7 * (room % 10) + 3 * (room % 10 / 5)
-  line.char_list()[left..left + 5].map(char => "{char}").join("")
-}
-
 test "a guest who has left can be told from a sleeper whose mat is empty, without color" {
   // The porter takes the pair from 106, and 404 leaves for a train at 5:59.
   screen = screen_after("lz" + ".".repeat(60))
   expect drawn_mat(screen, 5) == drawn_mat(screen, 33)
   expect drawn_door(screen, 5) == " 106 " and drawn_door(screen, 33) == " 404-"
+}
+
+type Minutes = Int where 0 <= it < 120
+
+// A game that's this far into the morning, so that a few inputs can reach any time of it.
+fn Game.at(seed: u32, minutes: Minutes, is_tall: Bool) -> Game {
+  var game = Game.new(seed, size: (80, if is_tall { 30 } else { 24 }))
+  for _ in 0..minutes { game.state.wait_a_minute() }
+  game
+}
+
+fn has_left(today: Morning, room: Room) -> Bool { today.pairs.places.has(:feet(room)) }
+
+// When this guest's early call next has them look out, if that's before the gong.
+fn next_early_peek(today: Morning, room: Room) -> hotel.Time? {
+  var time: Int = try today.book.guests[room].call?.time
+  while time <= today.now { time += 40 }
+  if time < 480 { time } else { none }
+}
+
+fn expected_mark(today: Morning, room: Room) -> Str {
+  if has_left(today, room) { return "-" }
+  if today.peeks.any(seen => seen.room == room and seen.time > today.now - 4) { return "☺" }
+  next = next_early_peek(today, room) else return " "
+  if next <= today.now + 40 { "!" } else { "z" }
+}
+
+test "without color, every door says what its guest is doing, and whether chalk points to it" (
+  seed: u32,
+  minutes: Minutes,
+  is_tall: Bool,
+  inputs: Inputs,
+) {
+  set_time_limit(120s)
+  var game = Game.at(seed, minutes, is_tall)
+  for input in inputs {
+    screen = game.press(input.keys)
+    today = game.state.today
+    if today.is_over() { return }
+
+    expect has_roof(screen) == is_tall
+    for room in 0..room_count {
+      is_awaited = game.state.chalk_marks.any((pair, mark) => {
+        mark == room and today.pairs.places[pair.owner] is :hand(_)
+      })
+
+      arrow = if is_awaited { "→" } else { " " }
+      expect drawn_door(screen, room) == "{arrow}{door_number(room)}{expected_mark(today, room)}"
+    }
+  }
 }
