@@ -21,12 +21,13 @@ const lit_door = Style { color: :numbered(16), background: :numbered(221), bold:
 const chalked_door = Style { color: :numbered(16), background: :numbered(123), bold: true }
 const dark_door = Style { color: :numbered(243), background: :numbered(233) }
 
+// Each has its own mark, since the style is lost under chalk, and on a terminal without color.
 table Door    | style: Style | mark: Str {
   quiet       | shut_door    | " "
   early_riser | shut_door    | "z"
   stirring    | lit_door     | "!"
   ajar        | lit_door     | "☺"
-  vacated     | dark_door    | " "
+  vacated     | dark_door    | "-"
 }
 
 // A tall picture has a roof, and doors that are two rows high.

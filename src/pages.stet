@@ -65,7 +65,7 @@ pub fn instructions() {
     })
 
     ui.text(
-      "Early risers (z on the door, ! when it's soon) peek out every ten minutes. An empty mat makes them ring the desk. Once dressed (* by their time), they wear away any pair of their size and style, and complain of any other."
+      "Early risers (z on the door, ! when it's soon) peek out every ten minutes. An empty mat makes them ring the desk. Once dressed (* by their time), they wear away any pair of their size and style, and complain of any other. A - on the door means that they have left."
     )
     ui.column(() => {
       key_note("←→↑↓", "walk, or hjkl. The stairs are ╞═╡")
