@@ -1,4 +1,5 @@
 // A Session runs the view with no terminal.
+import colors { ColorSupport }
 import extra/tui
 import ./balance
 import ./book { Guest, Pair }
@@ -446,4 +447,18 @@ test "without color, every door says what its guest is doing, and whether chalk 
       expect drawn_door(screen, room) == "{arrow}{door_number(room)}{expected_mark(today, room)}"
     }
   }
+}
+
+// How a terminal with these colors is told to show a style.
+fn as_sent(style: tui.Style, palette: ColorSupport) -> tui.Style {
+  sent = tui.format_runs([tui.Run { text: "x", style }], palette)
+  tui.Style {}.after_codes(sent.cut('m').0[2..])
+}
+
+test "a door's number isn't yellow on yellow on a terminal with 16 colors" {
+  var game = Game.new()
+  door = game.frame_after("").runs()[7].first_where(run => run.text.contains("101"))
+    else panic("there's no door 101")
+  sent = as_sent(door.style, :ansi16)
+  expect (sent.color, sent.background) != (:numbered(11), :yellow)
 }
