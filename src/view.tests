@@ -1,4 +1,5 @@
 // A Session runs the view with no terminal.
+import arrays
 import colors { ColorSupport }
 import extra/tui
 import ./balance
@@ -461,4 +462,59 @@ test "a door's number isn't yellow on yellow on a terminal with 16 colors" {
     else panic("there's no door 101")
   sent = as_sent(door.style, :ansi16)
   expect (sent.color, sent.background) != (:numbered(11), :yellow)
+}
+
+// These are xterm's own.
+const sixteen_colors = [
+  0x000000, 0xcd0000, 0x00cd00, 0xcdcd00, 0x0000ee, 0xcd00cd, 0x00cdcd, 0xe5e5e5,
+  0x7f7f7f, 0xff0000, 0x00ff00, 0xffff00, 0x5c5cff, 0xff00ff, 0x00ffff, 0xffffff,
+]
+
+fn xterm_rgb(color: tui.Color) -> [Int; 3] {
+  basic: List<tui.Color> = [:black, :red, :green, :yellow, :blue, :magenta, :cyan, :white]
+  number: Int = match color {
+    :numbered(index) => index
+    else => basic.find(color) else panic("{color} isn't one of the 256")
+  }
+
+  levels = [0, 95, 135, 175, 215, 255]
+  match number {
+    0..=15 => arrays.map([16, 8, 0], shift => (sixteen_colors[number] >> shift) & 0xff)
+    16..=231 => arrays.map([36, 6, 1], place => levels[(number - 16) / place % 6])
+    else => [8 + 10 * (number - 232); 3]
+  }
+}
+
+// The ratio that WCAG defines, from 1 to 21.
+fn contrast(style: tui.Style) -> F64 {
+  [ink, paper] = arrays.map([style.color, style.background], color => {
+    [red, green, blue] =
+      arrays.map(xterm_rgb(color), level => colors.srgb_to_linear(F64(level) / 255.0))
+    0.2126 * red + 0.7152 * green + 0.0722 * blue + 0.05
+  })
+
+  max(ink, paper) / min(ink, paper)
+}
+
+test "whatever has a background of its own can be read, with 16 colors or 256" (
+  seed: u32,
+  minutes: Minutes,
+  is_tall: Bool,
+  inputs: Inputs,
+) {
+  set_time_limit(120s)
+  var game = Game.at(seed, minutes, is_tall), styles = List<tui.Style>()
+  for input in inputs {
+    for line in game.frame_after(input.keys).runs() {
+      for run in line {
+        if run.style.background is not :usual { styles.push_unique(run.style) }
+      }
+    }
+  }
+
+  for style in styles {
+    for palette in [ColorSupport.ansi16, :ansi256] {
+      expect contrast(as_sent(style, palette)) >= 3.0
+    }
+  }
 }
