@@ -15,11 +15,13 @@ const warning_ticks = 10 * ticks_per_minute
 
 const wall = Style { color: :numbered(250), background: :numbered(236) }
 const carpet = Style { color: :numbered(250), background: :numbered(52) }
-const ticked_mat = Style { color: :numbered(151), background: :numbered(22) }
-const shut_door = Style { color: :numbered(230), background: :numbered(94) }
+const ticked_mat = Style { color: :numbered(16), background: :numbered(71) }
 const lit_door = Style { color: :numbered(16), background: :numbered(221), bold: true }
 const chalked_door = Style { color: :numbered(16), background: :numbered(123), bold: true }
 const dark_door = Style { color: :numbered(243), background: :numbered(233) }
+
+// With only 16 colors, this brown becomes red. A lighter one becomes yellow, like the number on it.
+const shut_door = Style { color: :numbered(230), background: :rgb(120, 72, 24) }
 
 // Each has its own mark, since the style is lost under chalk, and on a terminal without color.
 table Door    | style: Style | mark: Str {
