@@ -9,7 +9,8 @@ import ./errands
 import ./hotel { Room, door_number, room_count }
 import ./morning { Morning }
 import ./report { Report }
-import ./shoes { Mud, Wear }
+import ./shoes { Mud, Shoes, Wear }
+import ./whereabouts { Place }
 
 type Game { state: App, session: ui.Session }
 
@@ -517,4 +518,86 @@ test "whatever has a background of its own can be read, with 16 colors or 256" (
       expect contrast(as_sent(style, palette)) >= 3.0
     }
   }
+}
+
+// The lines below a heading, with their spacing evened out.
+fn lines_under(screen: Str, heading: Str, count: Size) -> List<Text> {
+  lines = screen.lines()
+  at = lines.find_where(line => line.starts_with("── {heading} ─"))
+    else panic("{heading} isn't in {screen}")
+  lines[at + 1..at + 1 + count].map(line => line.words().list().join(" "))
+}
+
+fn expected_place_line(state: App, title: Str, place: Place) -> Text {
+  pair = state.today.pairs.pair_at(place) else return "{title} nothing"
+  Shoes { size, style, mud, wear } = state.today.book.shoes(pair)
+  pointer = if state.examined == pair { "▶ " } else { "" }
+  chalk = state.chalk_marks.get(pair).map(room => " →{door_number(room)}") else ""
+  "{pointer}{title} {look.shape(style)} size {size} {style.words}, {wear.words}, {mud.words}{chalk}"
+}
+
+fn expected_entry(state: App, room: Room) -> Text {
+  today = state.today
+  Guest { name, clues, call } = today.book.guests[room]
+  up: Text = if has_left(today, room) {
+    " gone"
+  } else if call is some(first) and next_early_peek(today, room) is some(next) {
+    " {hotel.clock_face(next)}{if first.has_train or next > first.time { "*" } else { "" }}"
+  } else {
+    ""
+  }
+
+  tick = if state.is_ticked(room) { "✓" } else { "" }
+  "{door_number(room)}{tick} {name}{up} {clues.luggage.words} {clues.trade.words} {clues.remark.words}"
+}
+
+fn check_reach(state: App, screen: Str) {
+  hands = [
+    expected_place_line(state, "Left hand", :hand(:left)),
+    expected_place_line(state, "Right hand", :hand(:right)),
+  ]
+  (heading, mat): (Text, Text) = if state.today.porter.room() is some(room) {
+    (
+      "At the door of {state.today.book.guests[room].name} ({door_number(room)})",
+      expected_place_line(state, "On the mat", :mat(room)),
+    )
+  } else {
+    ("On the stairs", "")
+  }
+
+  expect lines_under(screen, heading, 3) == [mat, hands[0], hands[1]]
+}
+
+fn check_open_page(state: App, screen: Str) {
+  pair = state.examined else return
+  size = state.today.book.guests[pair.owner].clues.size
+  rooms = state.today.book.rooms_where(guest => guest.clues.size == size)
+  expect lines_under(screen, "Guest book: everyone with size {size} shoe trees", 5)
+    == List.filled_by(5, line => "{line + 1} {expected_entry(state, rooms[line])}")
+}
+
+test "the panels show what's within reach, its page of the book, and all that was just said" (
+  seed: u32,
+  minutes: Minutes,
+  is_tall: Bool,
+  inputs: Inputs,
+) {
+  set_time_limit(120s)
+  var game = Game.at(seed, minutes, is_tall)
+  for input in inputs {
+    heard_before = game.state.today.peeks.size
+    screen = game.press(input.keys)
+    today = game.state.today
+    if today.is_over() { return }
+
+    check_reach(game.state, screen)
+    check_open_page(game.state, screen)
+    for seen in today.peeks[heard_before..] {
+      expect screen.contains(report.peek_line(today.book, seen))
+    }
+  }
+}
+
+test "each style has a shape of its own" {
+  expect Set.of(shoes.Style.all.map(style => "{look.shape(style)}")).size == shoes.Style.all.size
 }
