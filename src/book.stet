@@ -36,6 +36,10 @@ pub type Book { pub readonly guests: List<Guest> }
   claim every a in 0..@guests.size {
     every b in 0..a { @guests[a].clues.shoes() != @guests[b].clues.shoes() }
   }
+  // Every early call is made, since none is at five o'clock sharp, before the clock has moved.
+  claim every guest in @guests {
+    if guest.call is some(call) { call.time > 0 }
+  }
 
 // The unused clues for one page. They cover just two styles, two kinds of wear and two of mud, so
 // that the guests on a page are easy to mix up.
