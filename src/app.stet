@@ -1,5 +1,5 @@
 // The state of the interface. This module knows nothing about the terminal.
-import ./book { Pair }
+import ./book { Pair, guests_per_page }
 import ./hotel { Direction, Room, gong_time, room_count, ticks_per_minute }
 import ./morning { Morning }
 import ./shoes { ShoeSize }
@@ -9,6 +9,9 @@ import ./whereabouts { Hand, Place }
 pub type Screen = corridors | instructions | whole_book | asking(Question)
 
 pub type Question = wait_for_gong | quit
+
+// A line on a page of the guest book.
+type Line = Int where 0 <= it < guests_per_page
 
 pub type App {
   pub screen: Screen = :corridors,
@@ -73,7 +76,7 @@ pub fn App.examine_next(edit self) {
 pub fn App.open_page(self) -> ShoeSize? { @examined.map(pair => @today.book.shoes(pair).size) }
 
 // Marks the examined pair for the guest on this line of the open page, or rubs that mark out.
-pub fn App.chalk(edit self, line: Size) {
+pub fn App.chalk(edit self, line: Line) {
   pair = @examined else return
   room = @today.book.page(@today.book.shoes(pair).size)[line]
   if @chalk_marks.get(pair) == room {

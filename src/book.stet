@@ -36,6 +36,10 @@ pub type Book { pub readonly guests: List<Guest> }
   claim every a in 0..@guests.size {
     every b in 0..a { @guests[a].clues.shoes() != @guests[b].clues.shoes() }
   }
+  // Every page is full.
+  claim every size in smallest_size..=largest_size {
+    @guests.count(guest => guest.clues.size == size) == guests_per_page
+  }
   // Every early call is made, since none is at five o'clock sharp, before the clock has moved.
   claim every guest in @guests {
     if guest.call is some(call) { call.time > 0 }
@@ -61,6 +65,7 @@ fn Deck.new(size: ShoeSize, edit rng: Rng) -> Deck {
 // there are always clues left for a pair that hasn't been dealt.
 fn Deck.deal(edit self, others: [Guest], edit rng: Rng) -> Clues {
   claim every other in others { other.clues.shoes() != result.shoes() }
+  claim result.size == @size and @size == old @size
 
   loop {
     dealt = Clues {
@@ -85,9 +90,37 @@ fn early_call(rank: Size) -> EarlyCall? {
 }
 
 fn shuffled_rooms(edit rng: Rng) -> List<Int> {
+  claim is_permutation(result, range_list(0, room_count))
+
   var rooms = List.filled_by(room_count, room => room)
   rng.shuffle(edit rooms)
   rooms
+}
+
+// The shoe size of the guest who is this far down the order of sizes.
+spec fn size_at(rank: Int) -> Int { smallest_size + rank / guests_per_page }
+
+proof fn ranks_fill_page(ranks: [Int], size: ShoeSize) {
+  require is_permutation(ranks, range_list(0, room_count))
+  claim ranks.count(rank => size_at(rank) == size) == guests_per_page
+
+  in_order = range_list(0, room_count)
+  permutation_filter(ranks, in_order, rank => size_at(rank) == size)
+  permutation_size(
+    ranks.filter(rank => size_at(rank) == size),
+    in_order.filter(rank => size_at(rank) == size),
+  )
+  ranks_in_order(room_count, size)
+}
+
+proof fn ranks_in_order(end: Size, size: ShoeSize) {
+  claim range_list(0, end).count(rank => size_at(rank) == size)
+    == (end - (size - smallest_size) * guests_per_page).clamp(0, guests_per_page)
+
+  if end > 0 {
+    ranks_in_order(end - 1, size)
+    prove range_list(0, end) == range_list(0, end - 1) + [end - 1]
+  }
 }
 
 pub fn Book.new(edit rng: Rng) -> Book {
@@ -97,7 +130,20 @@ pub fn Book.new(edit rng: Rng) -> Book {
   name_ranks = shuffled_rooms(edit rng)
   size_ranks = shuffled_rooms(edit rng)
   rising_ranks = shuffled_rooms(edit rng)
+  prove every size in smallest_size..=largest_size {
+    size_ranks.count(rank => size_at(rank) == size) == guests_per_page
+  } by {
+    ranks_fill_page(size_ranks, size)
+  }
+
   for room in 0..room_count {
+    invariant decks.size == page_count
+      and every page, deck in decks { deck.size == smallest_size + page }
+    invariant every size in smallest_size..=largest_size {
+      guests.count(guest => guest.clues.size == size)
+        == size_ranks[..room].count(rank => size_at(rank) == size)
+    }
+
     dealt = decks[size_ranks[room] / guests_per_page].deal(guests, edit rng)
     guests.push(Guest {
       name: names[name_ranks[room]],
@@ -124,6 +170,8 @@ pub fn Book.accepts(self, room: Room, pair: Pair) -> Bool {
 }
 
 pub fn Book.rooms_where(self, is_wanted: fn(Guest) -> Bool) -> List<Room> {
+  claim result.size == @guests.count(is_wanted)
+
   var rooms = List<Room>()
   for room in 0..room_count {
     if is_wanted(@guests[room]) { rooms.push(room) }
@@ -133,6 +181,8 @@ pub fn Book.rooms_where(self, is_wanted: fn(Guest) -> Bool) -> List<Room> {
 }
 
 pub fn Book.page(self, size: ShoeSize) -> List<Room> {
+  claim result.size == guests_per_page
+
   @rooms_where(guest => guest.clues.size == size)
 }
 

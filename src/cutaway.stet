@@ -73,7 +73,7 @@ fn draw_roof(edit frame: Frame) {
   frame.put(28, 0, " G R A N D   H O T E L ", lit_door)
 }
 
-fn draw_porter(edit frame: Frame, column: Int, bottom: Int) {
+fn draw_porter(edit frame: Frame, column: Int, bottom: Size) {
   uniform = Style { color: :numbered(231), background: :numbered(27), bold: true }
   frame.put(column, bottom - 1, "@", uniform)
   frame.put(column, bottom, "Λ", uniform)
