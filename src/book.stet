@@ -104,12 +104,6 @@ proof fn ranks_fill_page(ranks: [Int], size: ShoeSize) {
   require is_permutation(ranks, range_list(0, room_count))
   claim ranks.count(rank => size_at(rank) == size) == guests_per_page
 
-  in_order = range_list(0, room_count)
-  permutation_filter(ranks, in_order, rank => size_at(rank) == size)
-  permutation_size(
-    ranks.filter(rank => size_at(rank) == size),
-    in_order.filter(rank => size_at(rank) == size),
-  )
   ranks_in_order(room_count, size)
 }
 
@@ -117,10 +111,7 @@ proof fn ranks_in_order(end: Size, size: ShoeSize) {
   claim range_list(0, end).count(rank => size_at(rank) == size)
     == (end - (size - smallest_size) * guests_per_page).clamp(0, guests_per_page)
 
-  if end > 0 {
-    ranks_in_order(end - 1, size)
-    prove range_list(0, end) == range_list(0, end - 1) + [end - 1]
-  }
+  if end > 0 { ranks_in_order(end - 1, size) }
 }
 
 pub fn Book.new(edit rng: Rng) -> Book {
