@@ -94,9 +94,13 @@ fn play(seed: Int, foresight: Int?) -> Porter {
 // The doors to visit for a spotless morning, and the hand to use at each.
 pub fn winning_round(seed: Int) -> List<(Room, Hand?)> { play(seed, 10).visits }
 
+fn is_spotless(seed: Int, foresight: Int?) -> Bool {
+  outcome = Report.new(play(seed, foresight).today)
+  outcome.in_own_shoes == 40 and outcome.complaints.is_empty()
+}
+
 fn spotless_of_a_hundred(foresight: Int?) -> Int {
-  outcomes = List.filled_by(100, seed => Report.new(play(seed, foresight).today))
-  outcomes.count(outcome => outcome.in_own_shoes == 40 and outcome.complaints.is_empty())
+  List.filled_by(100, seed => seed).count(seed => is_spotless(seed, foresight))
 }
 
 test "a porter who thinks ten minutes ahead has a spotless morning" {
@@ -105,4 +109,12 @@ test "a porter who thinks ten minutes ahead has a spotless morning" {
 
 test "a porter who ignores the early risers hardly ever does" {
   expect spotless_of_a_hundred(none) <= 5
+}
+
+// The mornings that the game picks from when it's given no seed.
+type UsualSeed = Int where 0 <= it < 100_000
+
+// Ten minutes isn't right for about one morning in a hundred.
+test "any morning can be won, by thinking far enough ahead" (seed: UsualSeed) {
+  expect List.filled_by(40, less => 40 - less).any(minutes => is_spotless(seed, minutes))
 }
