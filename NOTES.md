@@ -4,6 +4,9 @@
 - **Does the clock run while the player thinks?** The spec doesn't say. Here it moves only when the porter does, so reading clues is free.
 - **When "may" a guest wear a plausible pair away?** Here, as soon as they're dressed. An early riser with a train to catch is dressed at the first peek, and any other at the second.
 - **What does a guest do with a pair that they reject?** Here they leave it on the mat. They complain if they're dressed, and only grumble if they aren't.
+- **Should the game give a key to the clues?** Each wording stands for one trait, but the instructions show just four of the 68, and the rest are left to common sense. A player may well expect sparks of a plumber, who kneels, or farm muck from feeding the ducks, which gives river slime. A key would rule out guessing, and take away some of the puzzle.
+- **Should `q` ask first when the terminal is too small?** Here it quits at once, as that screen says, and the morning is lost. On every other screen of a morning that has begun, it asks.
+- **Should the pair chosen with Tab stay chosen while the porter stays put?** Here waiting, or walking into a wall, chooses afresh as a step does, so the chalk keys may then mark another pair.
 
 ## Rules that must always hold
 1. Every pair has exactly one owner, and is always on a mat, in a hand or on someone's feet.
@@ -25,4 +28,6 @@
 - A pair that's been worn away can't be got back. Swaps aren't revealed until the end.
 - Each size from 5 to 12 has five guests. Size and style can be seen from anywhere, but mud and wear only within reach.
 - A mat is ticked if its pair is chalked for that room, or is unchalked, was put there by the player and has the guest's size. The tick goes if the guest rejects the pair. "Up next" leaves out ticked mats.
+- After a move, the player looks at a carried pair that isn't chalked, if there is one, or else at the mat. A pair that's just been picked up comes first.
+- The game pauses while the terminal is too small.
 - Nothing is saved. "Next morning" is the next seed.
