@@ -1,5 +1,4 @@
 // A Session runs the view with no terminal.
-import arrays
 import colors { ColorSupport }
 import extra/tui
 import ./balance
@@ -471,7 +470,7 @@ const sixteen_colors = [
   0x7f7f7f, 0xff0000, 0x00ff00, 0xffff00, 0x5c5cff, 0xff00ff, 0x00ffff, 0xffffff,
 ]
 
-fn xterm_rgb(color: tui.Color) -> [Int; 3] {
+fn xterm_rgb(color: tui.Color) -> List<Int> {
   basic: List<tui.Color> = [:black, :red, :green, :yellow, :blue, :magenta, :cyan, :white]
   number: Int = match color {
     :numbered(index) => index
@@ -480,21 +479,21 @@ fn xterm_rgb(color: tui.Color) -> [Int; 3] {
 
   levels = [0, 95, 135, 175, 215, 255]
   match number {
-    0..=15 => arrays.map([16, 8, 0], shift => (sixteen_colors[number] >> shift) & 0xff)
-    16..=231 => arrays.map([36, 6, 1], place => levels[(number - 16) / place % 6])
-    else => [8 + 10 * (number - 232); 3]
+    0..=15 => [16, 8, 0].map(shift => (sixteen_colors[number] >> shift) & 0xff)
+    16..=231 => [36, 6, 1].map(place => levels[(number - 16) / place % 6])
+    else => List.filled(3, 8 + 10 * (number - 232))
   }
+}
+
+fn luminance(color: tui.Color) -> F64 {
+  light = xterm_rgb(color).map(level => colors.srgb_to_linear(F64(level) / 255.0))
+  0.2126 * light[0] + 0.7152 * light[1] + 0.0722 * light[2]
 }
 
 // The ratio that WCAG defines, from 1 to 21.
 fn contrast(style: tui.Style) -> F64 {
-  [ink, paper] = arrays.map([style.color, style.background], color => {
-    [red, green, blue] =
-      arrays.map(xterm_rgb(color), level => colors.srgb_to_linear(F64(level) / 255.0))
-    0.2126 * red + 0.7152 * green + 0.0722 * blue + 0.05
-  })
-
-  max(ink, paper) / min(ink, paper)
+  (ink, paper) = (luminance(style.color), luminance(style.background))
+  (max(ink, paper) + 0.05) / (min(ink, paper) + 0.05)
 }
 
 test "whatever has a background of its own can be read, with 16 colors or 256" (
