@@ -1,9 +1,6 @@
 # Notes
 
 ## Open questions
-- **Does the clock run while the player thinks?** The spec doesn't say. Here it moves only when the porter does, so reading clues is free.
-- **When "may" a guest wear a plausible pair away?** Here, as soon as they're dressed. An early riser with a train to catch is dressed at the first peek, and any other at the second.
-- **What does a guest do with a pair that they reject?** Here they leave it on the mat. They complain if they're dressed, and only grumble if they aren't.
 - **Should the game give a key to the clues?** Each wording stands for one trait, but the instructions show just four of the 68, and the rest are left to common sense. A player may well expect sparks of a plumber, who kneels, or farm muck from feeding the ducks, which gives river slime. A key would rule out guessing, and take away some of the puzzle.
 - **Should `q` ask first when the terminal is too small?** Here it quits at once, as that screen says, and the morning is lost. On every other screen of a morning that has begun, it asks.
 - **Should the pair chosen with Tab stay chosen while the porter stays put?** Here waiting, or walking into a wall, chooses afresh as a step does, so the chalk keys may then mark another pair.
@@ -19,10 +16,13 @@
 
 ## Other rules
 - The morning runs from 5:00 to the gong at 7:00, when every guest who is still in opens the door, dressed.
+- The clock moves only with the porter, so reading clues is free.
 - A step, a flight down or a use of a hand takes 15 seconds, and a flight up takes 30. Anything that moves neither the porter nor a pair is free, apart from waiting.
 - A full hand can trade its pair for the one on a mat in one move.
 - Twelve guests rise early, from 5:15 to 6:38, and every second one has a train. Each peeks every ten minutes until they leave.
 - Guests who look out at the same time do so in the order of their rooms, and see what the move that ends then has left on the mat.
+- A guest wears a plausible pair away as soon as they're dressed. An early riser with a train to catch is dressed at the first peek, and any other at the second.
+- A guest leaves a rejected pair on the mat. They complain if they're dressed, and only grumble if they aren't.
 - Every ring at the desk counts as a complaint, and so does every rejection by a dressed guest, even if they've complained before. A grumble doesn't.
 - Every third early riser usually starts with a plausible pair that isn't theirs.
 - A pair that's been worn away can't be got back. Swaps aren't revealed until the end.
