@@ -600,3 +600,9 @@ test "the panels show what's within reach, its page of the book, and all that wa
 test "each style has a shape of its own" {
   expect Set.of(shoes.Style.all.map(style => "{look.shape(style)}")).size == shoes.Style.all.size
 }
+
+test "the game says that a plumber kneels, and that feeding the ducks gives river slime" {
+  lines = screen_after("c").lines().map(line => line.words().list().join(" "))
+  expect lines.any(line => line.starts_with("scuffed by kneeling") and line.contains("plumber"))
+  expect lines.any(line => line.starts_with("river slime") and line.contains("Fed the ducks"))
+}
