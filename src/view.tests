@@ -3,7 +3,7 @@ import colors { ColorSupport }
 import extra/tui
 import ./balance
 import ./book { Guest, Pair }
-import ./clues { Luggage, Remark, Trade }
+import ./clues { Clues, Luggage, Remark, Trade }
 import ./errands
 import ./hotel { Room, door_number, room_count }
 import ./morning { Morning }
@@ -605,4 +605,80 @@ test "the game says that a plumber kneels, and that feeding the ducks gives rive
   lines = screen_after("c").lines().map(line => line.words().list().join(" "))
   expect lines.any(line => line.starts_with("scuffed by kneeling") and line.contains("plumber"))
   expect lines.any(line => line.starts_with("river slime") and line.contains("Fed the ducks"))
+}
+
+// A screen's rows between its top line and its line of keys, without the scroll bar's column.
+fn scrolling_rows(screen: Str) -> List<Text> {
+  screen.lines()[1..23].map(line => {
+    "{line.char_list().first_items(79).map(char => "{char}").join("").trim_end()}"
+  })
+}
+
+// Opens the key, scrolls through it a row at a time, and closes it.
+fn Game.rows_of_key(edit self) -> List<Text> {
+  var rows = scrolling_rows(@press("c"))
+  loop {
+    shown = scrolling_rows(@press("\x1b[B"))
+    if shown == rows.last_items(shown.size) { break }
+    rows.push(shown[shown.size - 1])
+  }
+
+  _ = @press("c")
+  rows
+}
+
+data Meaning { clue: Text, stands_for: Text }
+
+// Reads the key as a player would. What starts a row is explained by the phrases to its right, and
+// by those on the indented rows below it.
+fn Game.read_key(edit self) -> List<Meaning> {
+  var meanings = List<Meaning>(), stands_for = ""
+  for row in @rows_of_key() {
+    (start, rest) = row.cut_text("  ")
+    if not start.is_empty() { stands_for = start }
+    for phrase in (rest else "").split_text("  ") {
+      if not phrase.is_blank() { meanings.push(Meaning { clue: phrase.trim(), stands_for }) }
+    }
+  }
+
+  meanings
+}
+
+test "the key has every clue once, whole, under what the game takes it to mean, and no more" {
+  var game = Game.new(), expected = List<Meaning>()
+  sample = Clues { size: 7, luggage: :castanets, trade: :vicar, remark: :pig }
+  for luggage in Luggage.all {
+    style = Clues { ..sample, luggage }.shoes().style
+    expected.push(Meaning { clue: luggage.words, stands_for: style.words })
+  }
+
+  for trade in Trade.all {
+    wear = Clues { ..sample, trade }.shoes().wear
+    expected.push(Meaning { clue: trade.words, stands_for: wear.words })
+  }
+
+  for remark in Remark.all {
+    mud = Clues { ..sample, remark }.shoes().mud
+    expected.push(Meaning { clue: remark.words, stands_for: mud.words })
+  }
+
+  key = game.read_key()
+  expect key.size == expected.size and Set.of(key) == Set.of(expected)
+}
+
+test "a player who knows only what the screens say can name any pair's owner" (
+  seed: u32,
+  room: Room,
+) {
+  set_time_limit(120s)
+  var game = Game.new(seed)
+  screen = game.go(room)
+  seen = screen.lines().first_where(line => line.starts_with("▶")) else panic("no pair is examined")
+  telling = game.read_key().filter(meaning => seen.contains(meaning.stands_for))
+  fitting = screen.lines().filter(line => {
+    telling.count(meaning => "{line} ".contains(" {meaning.clue} ")) == 3
+  })
+
+  pair = game.state.today.pairs.pair_at(:mat(room)) else panic("a mat starts empty")
+  expect fitting.map(line => line[3..6].to_int()) == [door_number(pair.owner)]
 }
