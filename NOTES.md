@@ -1,7 +1,6 @@
 # Notes
 
 ## Open questions
-- **Should the game give a key to the clues?** Each wording stands for one trait, but the instructions show just four of the 68, and the rest are left to common sense. A player may well expect sparks of a plumber, who kneels, or farm muck from feeding the ducks, which gives river slime. A key would rule out guessing, and take away some of the puzzle.
 - **Should `q` ask first when the terminal is too small?** Here it quits at once, as that screen says, and the morning is lost. On every other screen of a morning that has begun, it asks.
 - **Should the pair chosen with Tab stay chosen while the porter stays put?** Here waiting, or walking into a wall, chooses afresh as a step does, so the chalk keys may then mark another pair.
 
@@ -13,6 +12,7 @@
 5. A guest who finds an empty mat rings the desk.
 6. Every pair starts at a wrong door.
 7. The list at the end has every swap and every complaint, and none that didn't happen.
+8. The key gives every clue that the guest book can show, with the meaning that the game really uses.
 
 ## Other rules
 - The morning runs from 5:00 to the gong at 7:00, when every guest who is still in opens the door, dressed.
@@ -27,6 +27,8 @@
 - Every third early riser usually starts with a plausible pair that isn't theirs.
 - A pair that's been worn away can't be got back. Swaps aren't revealed until the end.
 - Each size from 5 to 12 has five guests. Size and style can be seen from anywhere, but mud and wear only within reach.
+- The key to the clues has each clue once, worded as in the guest book, beside its style, wear or mud, worded as on a pair. It's the same on every morning, and reading it changes nothing.
+- The instructions, the whole book and the key each close with their own key, Enter, Escape or Space.
 - A mat is ticked if its pair is chalked for that room, or is unchalked, was put there by the player and has the guest's size. The tick goes if the guest rejects the pair. "Up next" leaves out ticked mats.
 - After a move, the player looks at a carried pair that isn't chalked, if there is one, or else at the mat. A pair that's just been picked up comes first.
 - The game pauses while the terminal is too small.

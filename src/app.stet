@@ -6,7 +6,7 @@ import ./shoes { ShoeSize }
 import ./whereabouts { Hand, Place }
 
 // What's shown until the morning is over.
-pub type Screen = corridors | instructions | whole_book | asking(Question)
+pub type Screen = corridors | instructions | whole_book | clue_key | asking(Question)
 
 pub type Question = wait_for_gong | quit
 

@@ -2,6 +2,7 @@
 import extra/term_ui as ui
 import extra/tui { Run, Style }
 import ./app { App }
+import ./clues { Luggage, Remark, Trade }
 import ./entries
 import ./hotel { room_count }
 import ./look { run }
@@ -45,6 +46,46 @@ pub fn whole_book(state: App) {
   })
 }
 
+// The width of the key's first column, and of all its columns of clues together.
+const meaning_width = 21
+const clues_width = 60
+
+pub fn clue_key() {
+  ui.label("The key to the clues", style: look.brass)
+  ui.scroll("key", () => {
+    ui.label("Luggage gives the style", style: look.strong)
+    for style in shoes.Style.all {
+      luggage = Luggage.all.filter(clue => clue.style == style).map(clue => "{clue.words}")
+      key_rows(style.words, luggage, per_row: 4, ink: look.plain)
+    }
+
+    ui.label("")
+    ui.label("A trade gives the wear", style: look.strong)
+    for wear in shoes.Wear.all {
+      trades = Trade.all.filter(clue => clue.wear == wear).map(clue => "{clue.words}")
+      key_rows(wear.words, trades, per_row: 4, ink: Style { color: look.wear_color })
+    }
+
+    ui.label("")
+    ui.label("A remark gives the mud", style: look.strong)
+    for mud in shoes.Mud.all {
+      remarks = Remark.all.filter(clue => clue.mud == mud).map(clue => "{clue.words}")
+      key_rows(mud.words, remarks, per_row: 2, ink: Style { color: look.mud_color })
+    }
+  })
+}
+
+// Some clues have commas in them, so they're set in columns.
+fn key_rows(meaning: Str, clues: [Text], per_row: Size, ink: Style) {
+  require per_row > 0
+
+  for at, row in clues.chunks(per_row) {
+    start = if at == 0 { meaning } else { "" }
+    columns = row.map(clue => clue.pad_end(clues_width / per_row)).join("")
+    ui.label("{start.pad_end(meaning_width)}{columns.trim_end()}", style: ink)
+  }
+}
+
 pub fn instructions() {
   ui.panel("Shoes at Every Door", height: :fill, gap: 1, padding: (1, 0), () => {
     ui.text(
@@ -72,6 +113,7 @@ pub fn instructions() {
       key_note("z x", "trade what's in your left or right hand for what's on the mat")
       key_note("tab", "look at another pair within reach")
       key_note("1-5", "chalk that guest's room on the pair, which lights up their door")
+      key_note("c", "read the key to the clues, which says what each one stands for")
     })
 
     shape_legend()

@@ -1,11 +1,11 @@
 // Which screen is shown, and what each key does.
 import extra/term_ui as ui
-import extra/tui { Key }
+import extra/tui { Key, Run }
 import ./app { App, Question }
 import ./book { guests_per_page }
 import ./corridors
 import ./hotel { Direction }
-import ./look
+import ./look { run }
 import ./pages
 
 const screen_columns = 80
@@ -58,6 +58,11 @@ fn current_screen(edit state: App, rows: Size) {
       key_line("↑↓ scroll  b close the book  q quit")
       page_keys(edit state, opened_by: 'b')
     }
+    :clue_key => {
+      pages.clue_key()
+      key_line("↑↓ scroll  c close the key  q quit")
+      page_keys(edit state, opened_by: 'c')
+    }
     :asking(question) => {
       corridors.show(state, rows)
       ask(edit state, question)
@@ -108,9 +113,33 @@ fn ask(edit state: App, question: Question) {
   })
 }
 
+const corridor_keys: List<(Text, Text)> = [
+  ("←→↑↓", "go"),
+  ("z x", "hands"),
+  ("tab", "look"),
+  ("1-5", "chalk"),
+  ("b", "book"),
+  ("c", "clues"),
+  (".", "wait"),
+  ("g", "gong"),
+  ("?", "help"),
+  ("q", "quit"),
+]
+
+// There's room for only one space between these, so the keys are set apart by their style.
+fn corridor_key_line() {
+  var runs = List<Run>()
+  for (keys, meaning) in corridor_keys {
+    runs.push(run(keys, look.strong))
+    runs.push(run(" {meaning} ", look.faint))
+  }
+
+  ui.styled_text(runs, wraps: false)
+}
+
 fn play(edit state: App, rows: Size) {
   corridors.show(state, rows)
-  key_line("←→↑↓ go  z x hands  tab look  1-5 chalk  b book  . wait  g gong  ? help  q quit")
+  corridor_key_line()
 
   for direction in Direction.all {
     (arrow, letter) = walking_keys(direction)
@@ -127,6 +156,7 @@ fn play(edit state: App, rows: Size) {
   if ui.is_pressed(:char('.')) { state.wait_a_minute() }
   if ui.is_pressed(:char('g')) { state.screen = :asking(:wait_for_gong) }
   if ui.is_pressed(:char('b')) { state.screen = :whole_book }
+  if ui.is_pressed(:char('c')) { state.screen = :clue_key }
   if ui.is_pressed(:char('?')) { state.screen = :instructions }
   quit_key(edit state)
 }

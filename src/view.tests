@@ -206,6 +206,7 @@ table Input   | keys: Str {
   look        | "\t"
   chalk       | "3"
   read_book   | "bl.zb"
+  read_key    | "cl.zc"
   read_help   | "?l.z?"
   almost_wait | "gl.zn"
 }
@@ -224,7 +225,7 @@ test "the keys do to the morning just what they say" (seed: u32, inputs: Inputs)
       :left_hand => today.use_hand(:left)
       :right_hand => today.use_hand(:right)
       :minute => today.wait(4)
-      :look | :chalk | :read_book | :read_help | :almost_wait => {}
+      :look | :chalk | :read_book | :read_key | :read_help | :almost_wait => {}
     }
 
     _ = game.press(input.keys)
@@ -681,4 +682,60 @@ test "a player who knows only what the screens say can name any pair's owner" (
 
   pair = game.state.today.pairs.pair_at(:mat(room)) else panic("a mat starts empty")
   expect fitting.map(line => line[3..6].to_int()) == [door_number(pair.owner)]
+}
+
+test "the key has 68 clues, and is the same on another morning" {
+  var game = Game.new(7), other = Game.new(1)
+  key = game.read_key()
+  expect key.size == 68 and game.rows_of_key() == other.rows_of_key()
+  expect key
+      .filter(meaning => meaning.stands_for == "scuffed by kneeling")
+      .map(meaning => meaning.clue)
+    == ["vicar", "bishop", "floor tiler", "plumber"]
+  expect key.filter(meaning => meaning.stands_for == "river slime").map(meaning => meaning.clue)
+    == [
+      "Fed the ducks. Fell in",
+      "Punting is overrated",
+      "No luck with the trout",
+      "Missed a stepping stone",
+    ]
+  expect game.press("").starts_with("5:00:00") and game.press("").contains("On the stairs")
+}
+
+test "at any time of any morning, the key is the same, and reading it changes nothing" (
+  seed: u32,
+  minutes: Minutes,
+  inputs: Inputs,
+) {
+  set_time_limit(120s)
+  var game = Game.at(seed, minutes, false), other = Game.new()
+  _ = game.press(inputs.map(input => "{input.keys}").join(""))
+  if game.state.today.is_over() { return }
+
+  before = game.state
+  expect game.rows_of_key() == other.rows_of_key()
+  expect game.state == before
+}
+
+test "four keys close the key, and the same pair is still chosen" {
+  var game = Game.new(7)
+  screen = game.press("lzl\tc{each("c", "\r", "\x1b", " ")}4")
+  expect screen.starts_with("5:00:45")
+  expect screen.lines().any(
+    line => line.starts_with("▶ On the mat ▞▞ size 12 dancing shoes") and line.contains("→304")
+  )
+}
+
+test "q does in the key what it does in the whole book" {
+  var in_key = Game.new(), in_book = Game.new()
+  (before, after) = each(("", "q"), ("l", "q"), ("l", "qn"), ("l", "qy"))
+  screens = (in_key.press("{before}c{after}"), in_book.press("{before}b{after}"))
+  expect in_key.session.has_quit() == in_book.session.has_quit()
+  expect in_key.session.has_quit() or screens.0 == screens.1
+}
+
+test "the instructions and the whole line of keys mention c" {
+  expect screen_after("?").contains("c     read the key to the clues")
+  expect screen_after("").lines()[23].trim_end()
+    == "←→↑↓ go z x hands tab look 1-5 chalk b book c clues . wait g gong ? help q quit"
 }
