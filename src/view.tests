@@ -721,9 +721,7 @@ test "four keys close the key, and the same pair is still chosen" {
   var game = Game.new(7)
   screen = game.press("lzl\tc{each("c", "\r", "\x1b", " ")}4")
   expect screen.starts_with("5:00:45")
-  expect screen.lines().any(
-    line => line.starts_with("▶ On the mat ▞▞ size 12 dancing shoes") and line.contains("→304")
-  )
+  expect shows_pair(screen, "▶ On the mat ▞▞ size 12 dancing shoes", chalk: "304")
 }
 
 test "q does in the key what it does in the whole book" {
@@ -738,4 +736,38 @@ test "the instructions and the whole line of keys mention c" {
   expect screen_after("?").contains("c     read the key to the clues")
   expect screen_after("").lines()[23].trim_end()
     == "←→↑↓ go z x hands tab look 1-5 chalk b book c clues . wait g gong ? help q quit"
+}
+
+// Whether the panel has a line for a pair that starts like this, and has this chalk or none.
+fn shows_pair(screen: Str, start: Str, chalk: Str = "") -> Bool {
+  screen.lines()
+    .any(line => line.starts_with(start) and (line.cut_text("→").1 else "").trim() == chalk)
+}
+
+test "chalk goes on the pair that was chosen, after a wait or a walk into the ceiling" {
+  var game = Game.new(7)
+  (keys, clock) = each((".k", "5:01:45"), (".", "5:01:45"), ("k", "5:00:45"))
+  screen = game.press("lzl\t{keys}4")
+  expect screen.starts_with(clock)
+  expect shows_pair(screen, "▶ On the mat ▞▞ size 12 dancing shoes", chalk: "304")
+  expect shows_pair(screen, "  Left hand  ∩∩ size 7 bed slippers")
+}
+
+test "using a hand on the stairs doesn't choose its pair" {
+  var game = Game.new(7)
+  screen = game.press("lzlxhhz")
+  expect screen.starts_with("5:01:30") and screen.contains("On the stairs")
+  expect shows_pair(screen, "▶ Right hand ▞▞ size 12 dancing shoes")
+}
+
+test "a pair stays chosen until a guest walks off in it" {
+  var game = Game.new(7)
+  waiting = game.press("lzhhhhhh\t" + ".".repeat(41))
+  expect waiting.starts_with("5:43:00") and waiting.contains("At the door of Miss Eccles (101)")
+  expect shows_pair(waiting, "▶ On the mat ▞▞ size 11 dancing shoes")
+
+  gone = game.press(".")
+  expect has_left(game.state.today, 0) and gone.contains("On the mat nothing")
+  expect shows_pair(gone, "▶ Left hand  ∩∩ size 7 bed slippers")
+  expect gone.contains("everyone with size 7 shoe trees")
 }
