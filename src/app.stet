@@ -25,6 +25,35 @@ pub type App {
 }
   // Looking and chalking take no time, and move nothing.
   claim every method except [walk, use_hand, wait_a_minute, wait_for_gong] { @today == old @today }
+  // The examined pair is within reach, and there's one whenever any is.
+  claim if @examined is some(pair) {
+    can_reach(@today, pair)
+  } else {
+    every owner in 0..room_count { not can_reach(@today, Pair { owner }) }
+  }
+  // While the porter stays put, only the player or a guest who walks off can change the choice.
+  claim every method except [examine_next] {
+    if old @examined is some(pair)
+        and stayed_put(old @today, @today)
+        and @today.pairs.places[pair.owner] is not :feet(_) {
+      @examined == pair
+    }
+  }
+
+spec fn can_reach(today: Morning, pair: Pair) -> Bool {
+  match today.pairs.places[pair.owner] {
+    :hand(_) => true
+    :mat(room) => today.porter.room() == room
+    :feet(_) => false
+  }
+}
+
+// He stands where he stood, and holds what he held.
+spec fn stayed_put(before: Morning, after: Morning) -> Bool {
+  after.porter == before.porter and every owner, was in before.pairs.places {
+    if was is :hand(_) or after.pairs.places[owner] is :hand(_) { after.pairs.places[owner] == was }
+  }
+}
 
 pub fn App.new(seed: u32) -> App { App { seed, today: Morning.new(seed) } }
 

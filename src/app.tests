@@ -71,3 +71,101 @@ test "a pair that one guest rejected can be ticked at another's door" {
   state.visit(pair.owner, :left)
   expect state.is_ticked(pair.owner)
 }
+
+type Move = walk(Direction) | use_hand(Hand) | wait | look | chalk(Line)
+type Moves = List<Move> where it.size <= 60
+type Minutes = Int where 0 <= it < 120
+
+const moves_that_may_take_time: List<Move> = [
+  :walk(:left),
+  :walk(:right),
+  :walk(:up),
+  :walk(:down),
+  :use_hand(:left),
+  :use_hand(:right),
+  :wait,
+]
+
+fn App.make(edit self, move: Move) {
+  match move {
+    :walk(direction) => @walk(direction)
+    :use_hand(hand) => @use_hand(hand)
+    :wait => @wait_a_minute()
+    :look => @examine_next()
+    :chalk(line) => @chalk(line)
+  }
+}
+
+fn App.held(self, hand: Hand) -> Pair? { @today.pairs.pair_at(:hand(hand)) }
+
+fn expected_choice(before: App, move: Move, after: App) -> Pair? {
+  pairs = after.today.pairs
+  has_traded = Hand.all.any(hand => after.held(hand) != before.held(hand))
+  is_worn = before.examined is some(pair) and pairs.places[pair.owner] is :feet(_)
+  if after.today.porter == before.today.porter and not has_traded and not is_worn {
+    return before.examined
+  }
+
+  if move is :use_hand(hand) and after.held(hand) is some(taken) { return taken }
+  for choice in [before.examined, after.held(:left), after.held(:right)] {
+    if choice is some(pair)
+        and pairs.places[pair.owner] is :hand(_)
+        and not after.chalk_marks.has(pair) {
+      return pair
+    }
+  }
+
+  on_mat = if after.today.porter.room() is some(room) { pairs.pair_at(:mat(room)) } else { none }
+  on_mat else after.held(:left) else after.held(:right)
+}
+
+// Tries every move, with each of the pairs within reach chosen in turn.
+fn App.check_choices(self) {
+  var chosen = copy self
+  for _ in 0..3 {
+    chosen.examine_next()
+    for move in moves_that_may_take_time {
+      var after = copy chosen
+      after.make(move)
+      expect after.examined == expected_choice(chosen, move, after)
+    }
+  }
+}
+
+test "the game chooses a pair after a step or a trade, and leaves the choice alone otherwise" (
+  drawn_seed: u32,
+  minutes: Minutes,
+  moves: Moves,
+) {
+  set_time_limit(120s)
+  var state = App.new(drawn_seed)
+
+  // Few random walks would fill both hands.
+  for hand in Hand.all.first_items(each(0..=2)) {
+    state.walk(:right)
+    state.use_hand(hand)
+  }
+
+  state.wait_until(minutes)
+  for move in moves {
+    state.make(move)
+    state.check_choices()
+  }
+}
+
+test "the game chooses afresh when a guest wears the chosen pair away, whatever is carried" {
+  var state = App.new(seed)
+  for hand in Hand.all.first_items(each(0..=2)) {
+    state.walk(:right)
+    state.use_hand(hand)
+    if each(false, true) { state.chalk(0) }
+  }
+
+  // Room 404 leaves at 5:59 in the pair that's there from the start.
+  for direction in errands.route(state.today.porter, 33) { state.walk(direction) }
+  state.wait_until(58)
+  state.check_choices()
+  expect state.today.next_peek(33) is not none
+  state.wait_a_minute()
+  expect state.today.next_peek(33) is none
+}
