@@ -2,7 +2,6 @@
 
 ## Open questions
 - **Should `q` ask first when the terminal is too small?** Here it quits at once, as that screen says, and the morning is lost. On every other screen of a morning that has begun, it asks.
-- **Should the pair chosen with Tab stay chosen while the porter stays put?** Here waiting, or walking into a wall, chooses afresh as a step does, so the chalk keys may then mark another pair.
 
 ## Rules that must always hold
 1. Every pair has exactly one owner, and is always on a mat, in a hand or on someone's feet.
@@ -13,6 +12,7 @@
 6. Every pair starts at a wrong door.
 7. The list at the end has every swap and every complaint, and none that didn't happen.
 8. The key gives every clue that the guest book can show, with the meaning that the game really uses.
+9. The pair that I'm looking at is always within reach, and I'm looking at one whenever one is.
 
 ## Other rules
 - The morning runs from 5:00 to the gong at 7:00, when every guest who is still in opens the door, dressed.
@@ -30,6 +30,7 @@
 - The key to the clues has each clue once, worded as in the guest book, beside its style, wear or mud, worded as on a pair. It's the same on every morning, and reading it changes nothing.
 - The instructions, the whole book and the key each close with their own key, Enter, Escape or Space.
 - A mat is ticked if its pair is chalked for that room, or is unchalked, was put there by the player and has the guest's size. The tick goes if the guest rejects the pair. "Up next" leaves out ticked mats.
-- After a move, the player looks at a carried pair that isn't chalked, if there is one, or else at the mat. A pair that's just been picked up comes first.
+- After a step, a flight of stairs or a trade, the player looks at a carried pair that isn't chalked, if there is one, or else at the mat. A pair that's just been picked up comes first.
+- Waiting, walking into a wall and using a hand that moves nothing keep the chosen pair, however it was chosen. If a guest wears it away meanwhile, the game chooses afresh, as after a step.
 - The game pauses while the terminal is too small.
 - Nothing is saved. "Next morning" is the next seed.

@@ -24,7 +24,9 @@ pub type App {
   handled: Set<Pair> = Set(),
 }
   // Looking and chalking take no time, and move nothing.
-  claim every method except [walk, use_hand, wait_a_minute, wait_for_gong] { @today == old @today }
+  claim every method except [walk, use_hand, wait, wait_a_minute, wait_for_gong] {
+    @today == old @today
+  }
   // The examined pair is within reach, and there's one whenever any is.
   claim if @examined is some(pair) {
     can_reach(@today, pair)
@@ -58,46 +60,53 @@ spec fn stayed_put(before: Morning, after: Morning) -> Bool {
 pub fn App.new(seed: u32) -> App { App { seed, today: Morning.new(seed) } }
 
 // The pairs on the mat and in his hands, in the order that they're shown.
-fn App.within_reach(self) -> List<Pair> {
+fn within_reach(today: Morning) -> List<Pair> {
   var places: List<Place> = [:hand(:left), :hand(:right)]
-  if @today.porter.room() is some(room) { places.insert(0, :mat(room)) }
-  places.filter_map(place => @today.pairs.pair_at(place))
+  if today.porter.room() is some(room) { places.insert(0, :mat(room)) }
+  places.filter_map(place => today.pairs.pair_at(place))
 }
 
 // A pair that's carried and not yet chalked keeps the book open at its page.
-fn App.look_around(edit self) {
-  pairs = @within_reach()
+fn choose_afresh(today: Morning, chalk_marks: Map<Pair, Room>, examined: Pair?) -> Pair? {
+  pairs = within_reach(today)
   unsolved =
-    pairs.filter(pair => @today.pairs.places[pair.owner] is :hand(_) and not @chalk_marks.has(pair))
-  if @examined is some(pair) and unsolved.has(pair) { return }
-  @examined = unsolved.first() else pairs.first()
+    pairs.filter(pair => today.pairs.places[pair.owner] is :hand(_) and not chalk_marks.has(pair))
+  if examined is some(pair) and unsolved.has(pair) { return pair }
+  unsolved.first() else pairs.first()
 }
 
 pub fn App.walk(edit self, direction: Direction) {
+  start = @today.porter
   @today.walk(direction)
-  @look_around()
+  if @today.porter != start { @examined = choose_afresh(@today, @chalk_marks, @examined) }
 }
 
 pub fn App.use_hand(edit self, hand: Hand) {
+  was_held = @today.pairs.pair_at(:hand(hand))
   @today.use_hand(hand)
-  held = @today.pairs.pair_at(:hand(hand)) else return @look_around()
-  @handled.add(held)
-  @examined = held
+  held = @today.pairs.pair_at(:hand(hand))
+  if held == was_held { return }
+
+  if held is some(pair) { @handled.add(pair) }
+  @examined = held else choose_afresh(@today, @chalk_marks, @examined)
 }
 
-pub fn App.wait_a_minute(edit self) {
-  @today.wait(ticks_per_minute)
-  @look_around()
+fn App.wait(edit self, ticks: Size) {
+  @today.wait(ticks)
+  if @examined is some(pair) and @today.pairs.places[pair.owner] is :feet(_) {
+    @examined = choose_afresh(@today, @chalk_marks, @examined)
+  }
 }
 
-pub fn App.wait_for_gong(edit self) {
-  @today.wait(gong_time)
-  @look_around()
-}
+pub fn App.wait_a_minute(edit self) { @wait(ticks_per_minute) }
+
+pub fn App.wait_for_gong(edit self) { @wait(gong_time) }
 
 pub fn App.examine_next(edit self) {
+  claim never panics
+
   current = @examined else return
-  pairs = @within_reach()
+  pairs = within_reach(@today)
   position = pairs.find(current) else panic("the examined pair is out of reach")
   @examined = pairs[(position + 1) % pairs.size]
 }
