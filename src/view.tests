@@ -771,3 +771,44 @@ test "a pair stays chosen until a guest walks off in it" {
   expect shows_pair(gone, "▶ Left hand  ∩∩ size 7 bed slippers")
   expect gone.contains("everyone with size 7 shoe trees")
 }
+
+const small = (70, 20)
+const quit_question = "Quit, and give up this morning?"
+
+fn Game.resize(edit self, size: (Int, Int)) -> Text {
+  @session.resize(size)
+  @press("")
+}
+
+test "q asks first on a small terminal, and goes on asking when it's enlarged" {
+  var game = Game.new(7)
+  playing = game.press("l")
+  paused = game.resize(small)
+  expect game.press("q").contains(quit_question) and not game.session.has_quit()
+  expect game.press(each("n", "\x1b")) == paused and game.press("l") == paused
+  expect game.resize((80, 24)) == playing
+  expect playing.starts_with("5:00:15") and playing.contains("(106)")
+
+  _ = game.resize(small)
+  _ = game.press("q")
+  expect game.resize((80, 24)).contains(quit_question) and not game.session.has_quit()
+  _ = game.press("y")
+  expect game.session.has_quit()
+}
+
+test "the question about the gong can't be answered while a small terminal hides it" {
+  var game = Game.new(7)
+  asking = game.press("lg")
+  _ = game.resize(small)
+  _ = game.press(each("y", "n", "\x1b", "qn"))
+  expect game.resize((80, 24)) == asking
+  expect asking.starts_with("5:00:15") and not game.session.has_quit()
+}
+
+test "on a small terminal, q quits at once before the first move and after the gong" {
+  var game = Game.new(7)
+  _ = game.press(each("", "g", "c", "gy", "lgy"))
+  _ = game.resize(small)
+  _ = game.press("q")
+  expect game.session.has_quit()
+}
