@@ -812,3 +812,68 @@ test "on a small terminal, q quits at once before the first move and after the g
   _ = game.press("q")
   expect game.session.has_quit()
 }
+
+// The keys that open or answer a question, and some others that shouldn't.
+table Press | key: Str {
+  quit      | "q"
+  yes       | "y"
+  no        | "n"
+  escape    | "\x1b"
+  gong      | "g"
+  book      | "b"
+  clues     | "c"
+  help      | "?"
+  step      | "l"
+  hand      | "z"
+  chalk     | "3"
+}
+
+table Window | size: (Int, Int) {
+  full       | (80, 24)
+  narrow     | (79, 24)
+  short      | (80, 23)
+  tiny       | (32, 3)
+}
+
+type Presses = List<(Window, Press)> where it.size <= 20
+
+fn Game.check_press(edit self, window: Window, press: Press) {
+  shown = @resize(window.size)
+  before = @state
+  was_asking = shown.contains(quit_question)
+  is_quit_key = press is :quit and not shown.contains("until the gong?")
+  is_at_stake = 0 < before.today.now < hotel.gong_time
+
+  screen = @press(press.key)
+  expect @session.has_quit()
+    == if was_asking { press is :yes } else { is_quit_key and not is_at_stake }
+  if @session.has_quit() { return }
+
+  is_asking = if was_asking { press is not :no | :escape } else { is_quit_key }
+  expect screen.contains(quit_question) == is_asking and (screen.contains("y yes") or not is_asking)
+  if window is not :full {
+    expect screen.contains("The hotel needs") != is_asking
+    expect @state.today == before.today and @state.chalk_marks == before.chalk_marks
+    expect @state.screen == before.screen
+  }
+
+  expect @resize((80, 24)).contains(quit_question) == is_asking
+}
+
+test "at any size, only y to a question that's shown gives up a morning" (presses: Presses) {
+  set_time_limit(120s)
+  var game = Game.new()
+  _ = game.press(each("", "l", "lgy"))
+  for (window, press) in presses {
+    game.check_press(window, press)
+    if game.session.has_quit() { return }
+  }
+}
+
+test "every screen takes q and the answers by the same rules, at every size" {
+  var game = Game.new()
+  _ = game.press(each("", "l") + each("", "b", "c", "?", "g", "q", "gy"))
+  if game.session.has_quit() { return }
+
+  game.check_press(each(Window.all), each(Press.quit, :yes, :no, :escape))
+}
