@@ -1,7 +1,7 @@
 # Notes
 
 ## Open questions
-- **Should `q` ask first when the terminal is too small?** Here it quits at once, as that screen says, and the morning is lost. On every other screen of a morning that has begun, it asks.
+None.
 
 ## Rules that must always hold
 1. Every pair has exactly one owner, and is always on a mat, in a hand or on someone's feet.
@@ -13,6 +13,7 @@
 7. The list at the end has every swap and every complaint, and none that didn't happen.
 8. The key gives every clue that the guest book can show, with the meaning that the game really uses.
 9. The pair that I'm looking at is always within reach, and I'm looking at one whenever one is.
+10. Once the clock has moved, `q` never gives up a morning without asking.
 
 ## Other rules
 - The morning runs from 5:00 to the gong at 7:00, when every guest who is still in opens the door, dressed.
@@ -32,5 +33,6 @@
 - A mat is ticked if its pair is chalked for that room, or is unchalked, was put there by the player and has the guest's size. The tick goes if the guest rejects the pair. "Up next" leaves out ticked mats.
 - After a step, a flight of stairs or a trade, the player looks at a carried pair that isn't chalked, if there is one, or else at the mat. A pair that's just been picked up comes first.
 - Waiting, walking into a wall and using a hand that moves nothing keep the chosen pair, however it was chosen. If a guest wears it away meanwhile, the game chooses afresh, as after a step.
-- The game pauses while the terminal is too small.
+- `q` quits at once before the first move and after the gong. In between it asks: `y` quits with status 0, and `n` or Escape doesn't. The question stays through a resize.
+- The game pauses while the terminal is too small. Only `q` and the answers to its question work. A page or a question that was open comes back when the terminal is enlarged, even after `q` and `n`.
 - Nothing is saved. "Next morning" is the next seed.

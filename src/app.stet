@@ -6,15 +6,15 @@ import ./shoes { ShoeSize }
 import ./whereabouts { Hand, Place }
 
 // What's shown until the morning is over.
-pub type Screen = corridors | instructions | whole_book | clue_key | asking(Question)
-
-pub type Question = wait_for_gong | quit
+pub type Screen = corridors | instructions | whole_book | clue_key | asking_about_gong
 
 // A line on a page of the guest book.
 type Line = Int where 0 <= it < guests_per_page
 
 pub type App {
   pub screen: Screen = :corridors,
+  // This question covers the screen, so that asking it on a small terminal disturbs nothing.
+  pub is_asking_to_quit: Bool = false,
   pub readonly seed: u32,
   pub readonly today: Morning,
   // The player's guesses at owners. Guests pay no attention to them.

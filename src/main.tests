@@ -2,6 +2,7 @@
 import sockets { FakeSignals }
 import system { FakeEnv, FakeLog, FakeStdin, FakeStdout }
 import unix { FakeTerminal }
+import extra/tui
 
 with Env = FakeEnv.new(),
   Log = FakeLog.new(),
@@ -17,6 +18,38 @@ test "q quits, and the terminal is put back" {
   Stdin.after(2s, "qy")
   expect main() == 0 and Terminal.mode is :normal
   expect Stdout.out.contains("At the door")
+}
+
+// What the terminal showed just before it was put back.
+fn last_screen() -> Text {
+  var screen = tui.Pane.new(80, 24, 0)
+  _ = screen.push(Stdout.out.cut_bytes("\x1b[?1049l").0)
+  screen.frame(0).text()
+}
+
+test "q asks on a small terminal, and y quits with status 0, whether or not it's enlarged first" {
+  run_as_written()
+  Stdin.after(1s, "\rl")
+  Terminal.after(2s, 70, 20)
+  Signals.after(2s, :winch)
+  Stdin.after(3s, "q")
+  is_enlarged = each(false, true)
+  if is_enlarged {
+    Terminal.after(4s, 80, 24)
+    Signals.after(4s, :winch)
+  }
+
+  Stdin.after(5s, "y")
+  expect main() == 0 and Terminal.mode is :normal
+  expect last_screen().contains("Quit, and give up this morning?")
+  expect last_screen().starts_with("5:00:15") == is_enlarged
+}
+
+test "q quits with status 0 on a small terminal, before the first move" {
+  run_as_written()
+  (Terminal.columns, Terminal.rows) = (70, 20)
+  Stdin.after(1s, "q")
+  expect main() == 0 and last_screen().starts_with("The hotel needs")
 }
 
 test "Ctrl-C isn't a success" {

@@ -1,7 +1,7 @@
 // Which screen is shown, and what each key does.
 import extra/term_ui as ui
 import extra/tui { Key, Run }
-import ./app { App, Question }
+import ./app { App }
 import ./book { guests_per_page }
 import ./corridors
 import ./hotel { Direction }
@@ -21,7 +21,7 @@ table walking_keys(direction: Direction) -> (Key, Char) {
 // This runs several times for each key, so it changes the state only inside a handler.
 pub fn show(edit state: App) {
   ui.with_size((columns, rows) => {
-    if columns < screen_columns or rows < min_rows { return too_small() }
+    if columns < screen_columns or rows < min_rows { return too_small(edit state) }
 
     ui.row(() => {
       ui.spacer()
@@ -36,15 +36,22 @@ pub fn show(edit state: App) {
 }
 
 // A clue that's cut short could make two guests look alike, so the game waits for more room.
-fn too_small() {
+fn too_small(edit state: App) {
+  // A dialog might not fit.
+  if state.is_asking_to_quit {
+    ui.text("{wording(:quit)}\n{answers}")
+    return answer_keys(edit state, :quit)
+  }
+
   ui.text(
     "The hotel needs {screen_columns} columns and {min_rows} rows. Enlarge the terminal, or press q to quit."
   )
-  if ui.is_pressed(:char('q')) { ui.quit() }
+  if ui.is_pressed(:char('q')) { quit_or_ask(edit state) }
 }
 
 fn current_screen(edit state: App, rows: Size) {
   if state.today.is_over() { return ending(edit state) }
+  if state.is_asking_to_quit { return ask(edit state, rows, :quit) }
 
   match state.screen {
     :corridors => play(edit state, rows)
@@ -63,10 +70,7 @@ fn current_screen(edit state: App, rows: Size) {
       key_line("↑↓ scroll  c close the key  q quit")
       page_keys(edit state, opened_by: 'c')
     }
-    :asking(question) => {
-      corridors.show(state, rows)
-      ask(edit state, question)
-    }
+    :asking_about_gong => ask(edit state, rows, :wait_for_gong)
   }
 }
 
@@ -77,13 +81,18 @@ fn page_keys(edit state: App, opened_by: Char) {
     if ui.is_pressed(key) { state.screen = :corridors }
   }
 
-  quit_key(edit state)
+  if ui.is_pressed(:char('q')) {
+    state.screen = :corridors
+    quit_or_ask(edit state)
+  }
 }
 
-// There's nothing to lose before the first move, so it only asks after that.
-fn quit_key(edit state: App) {
-  if ui.is_pressed(:char('q')) {
-    if state.today.now == 0 { ui.quit() } else { state.screen = :asking(:quit) }
+// There's nothing to lose before the first move or after the gong, so it only asks in between.
+fn quit_or_ask(edit state: App) {
+  if state.today.now == 0 or state.today.is_over() {
+    ui.quit()
+  } else {
+    state.is_asking_to_quit = true
   }
 }
 
@@ -92,25 +101,40 @@ fn ending(edit state: App) {
   key_line("↑↓ scroll  r replay this morning  n next morning  q quit")
   if ui.is_pressed(:char('r')) { state = App.new(state.seed) }
   if ui.is_pressed(:char('n')) { state = App.new(state.seed +% 1) }
-  if ui.is_pressed(:char('q')) { ui.quit() }
+  if ui.is_pressed(:char('q')) { quit_or_ask(edit state) }
 }
+
+type Question = wait_for_gong | quit
 
 table wording(question: Question) -> Str {
   :wait_for_gong => "Put your feet up until the gong?"
   :quit          => "Quit, and give up this morning?"
 }
 
-fn ask(edit state: App, question: Question) {
+const answers = "y yes   n no"
+
+fn ask(edit state: App, rows: Size, question: Question) {
+  corridors.show(state, rows)
   ui.dialog("question", wording(question), () => {
-    ui.label("y yes   n no", align: :center)
-    if ui.is_pressed(:char('n')) or ui.is_pressed(:escape) { state.screen = :corridors }
-    if ui.is_pressed(:char('y')) {
-      match question {
-        :wait_for_gong => state.wait_for_gong()
-        :quit => ui.quit()
-      }
-    }
+    ui.label(answers, align: :center)
+    answer_keys(edit state, question)
   })
+}
+
+fn answer_keys(edit state: App, question: Question) {
+  if ui.is_pressed(:char('n')) or ui.is_pressed(:escape) {
+    match question {
+      :wait_for_gong => state.screen = :corridors
+      :quit => state.is_asking_to_quit = false
+    }
+  }
+
+  if ui.is_pressed(:char('y')) {
+    match question {
+      :wait_for_gong => state.wait_for_gong()
+      :quit => ui.quit()
+    }
+  }
 }
 
 const corridor_keys: List<(Text, Text)> = [
@@ -154,9 +178,9 @@ fn play(edit state: App, rows: Size) {
   }
 
   if ui.is_pressed(:char('.')) { state.wait_a_minute() }
-  if ui.is_pressed(:char('g')) { state.screen = :asking(:wait_for_gong) }
+  if ui.is_pressed(:char('g')) { state.screen = :asking_about_gong }
   if ui.is_pressed(:char('b')) { state.screen = :whole_book }
   if ui.is_pressed(:char('c')) { state.screen = :clue_key }
   if ui.is_pressed(:char('?')) { state.screen = :instructions }
-  quit_key(edit state)
+  if ui.is_pressed(:char('q')) { quit_or_ask(edit state) }
 }

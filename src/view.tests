@@ -877,3 +877,10 @@ test "every screen takes q and the answers by the same rules, at every size" {
 
   game.check_press(each(Window.all), each(Press.quit, :yes, :no, :escape))
 }
+
+test "a key that comes right after a resize goes to the new screen" {
+  var game = Game.new()
+  _ = game.press("lg")
+  game.session.resize(small)
+  expect game.press("y").contains("The hotel needs") and game.state.today.now == 1
+}
