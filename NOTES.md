@@ -4,6 +4,8 @@
 None.
 
 ## Rules that must always hold
+These hold on every shift.
+
 1. Every pair has exactly one owner, and is always on a mat, in a hand or on someone's feet.
 2. I have only two hands. A hand, a mat or a guest's feet never hold more than one pair.
 3. Guests accept or reject shoes by size and style alone. Nobody turns down their own pair, or walks off in one that doesn't fit.
@@ -14,13 +16,19 @@ None.
 8. The key gives every clue that the guest book can show, with the meaning that the game really uses.
 9. The pair that I'm looking at is always within reach, and I'm looking at one whenever one is.
 10. Once the clock has moved, `q` never gives up a morning without asking.
+11. Every morning that's dealt can be won: pressing the head porter's keys, and then waiting for the gong, is spotless, with no swap and no complaint.
+12. The same shift and number always give the same morning, however I reach it.
 
 ## Other rules
 - The morning runs from 5:00 to the gong at 7:00, when every guest who is still in opens the door, dressed.
 - The clock moves only with the porter, so reading clues is free.
 - A step, a flight down or a use of a hand takes 15 seconds, and a flight up takes 30. Anything that moves neither the porter nor a pair is free, apart from waiting.
 - A full hand can trade its pair for the one on a mat in one move.
-- Twelve guests rise early, from 5:15 to 6:38, and every second one has a train. Each peeks every ten minutes until they leave.
+- Shifts differ only in who rises early. Quiet has four guests, at 5:45, 6:00, 6:15 and 6:30, with no trains. Usual has twelve, from 5:15 to 6:38. Rush has twenty-four, one every four minutes from 5:10 to 6:42. On those two, every second one has a train.
+- An early riser peeks every ten minutes until they leave.
+- `--shift` chooses the shift, which is usual by default. Any other value ends with status 2 and a message that names the three.
+- Until the clock has moved, `s` on the instructions or in the corridors deals the same number on the next shift, and stays on that screen. Both mention `s` only while it works.
+- The instructions, the corridors and the manager's list show the shift and the whole number.
 - Guests who look out at the same time do so in the order of their rooms, and see what the move that ends then has left on the mat.
 - A guest wears a plausible pair away as soon as they're dressed. An early riser with a train to catch is dressed at the first peek, and any other at the second.
 - A guest leaves a rejected pair on the mat. They complain if they're dressed, and only grumble if they aren't.
@@ -35,4 +43,9 @@ None.
 - Waiting, walking into a wall and using a hand that moves nothing keep the chosen pair, however it was chosen. If a guest wears it away meanwhile, the game chooses afresh, as after a step.
 - `q` quits at once before the first move and after the gong. In between it asks: `y` quits with status 0, and `n` or Escape doesn't. The question stays through a resize.
 - The game pauses while the terminal is too small. Only `q` and the answers to its question work. A page or a question that was open comes back when the terminal is enlarged, even after `q` and `n`.
-- Nothing is saved. "Next morning" is the next seed.
+- The head porter starts where I do, with my hands and my timing. He knows every owner, and needn't be the quickest possible.
+- If he finds no spotless round, the morning is dealt differently before I see it, with the same times and trains. Usual mornings 0 to 99 never are. Dealing takes under a second.
+- `p` opens his round from the manager's list, and does nothing before the gong. The round is the same however I played. `p`, Enter, Escape or Space closes it.
+- The round has a line for each use of a hand: the clock afterward, the door, the keys since the line before, and whose pair he leaves and takes. Any wait but the last, for the gong, would need a line too.
+- A porter is done when his last use of a hand that moved a pair ends. After a spotless morning, the list gives my time and his, and says whether I was quicker, slower or level. After any other it gives neither, and points to `p`.
+- Nothing is saved. "Next morning" is the next number, and `r` and `n` keep the shift.
