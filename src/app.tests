@@ -1,3 +1,5 @@
+import codec
+import sha256
 import ./errands
 
 // In this morning, room 305 peeks at 5:15 and 5:25, and room 110 at 5:25, dressed for a train.
@@ -168,4 +170,18 @@ test "the game chooses afresh when a guest wears the chosen pair away, whatever 
   expect state.today.next_peek(33) is not none
   state.wait_a_minute()
   expect state.today.next_peek(33) is none
+}
+
+fn Morning.as_text(self) -> Text {
+  guests = @book.guests.map(
+    guest => "{guest.name} {guest.clues} {guest.call.map(call => "{call}") else ""}"
+  )
+  "{guests} {@pairs.places}"
+}
+
+// The digest was taken before there were shifts.
+test "usual mornings 0 to 99 are as they always were" {
+  mornings = List.filled_by(100, number => App.new(u32(number)).today.as_text())
+  expect codec.hex(sha256.sha256(mornings.join("\n")))
+    == "a75bd78a369c80fa2ff01d876c9ff3799d77e7f26f9fb945b3054e7e463363fa"
 }
