@@ -2,6 +2,7 @@
 import ./book { Pair, guests_per_page }
 import ./hotel { Direction, Room, gong_time, room_count, ticks_per_minute }
 import ./morning { Morning }
+import ./shifts { Shift }
 import ./shoes { ShoeSize }
 import ./whereabouts { Hand, Place }
 
@@ -16,6 +17,7 @@ pub type App {
   // This question covers the screen, so that asking it on a small terminal disturbs nothing.
   pub is_asking_to_quit: Bool = false,
   pub readonly seed: u32,
+  pub readonly shift: Shift,
   pub readonly today: Morning,
   // The player's guesses at owners. Guests pay no attention to them.
   pub readonly chalk_marks: Map<Pair, Room> = Map(),
@@ -57,7 +59,11 @@ spec fn stayed_put(before: Morning, after: Morning) -> Bool {
   }
 }
 
-pub fn App.new(seed: u32) -> App { App { seed, today: Morning.new(seed) } }
+pub fn App.new(seed: u32, shift: Shift = :usual) -> App {
+  App { seed, shift, today: Morning.new(seed, shift) }
+}
+
+pub fn App.morning_name(self) -> Text { "{@shift.name} morning {@seed}" }
 
 // The pairs on the mat and in his hands, in the order that they're shown.
 fn within_reach(today: Morning) -> List<Pair> {

@@ -2,14 +2,12 @@
 import random { Rng }
 import ./clues { Clues, Luggage, Remark, Trade }
 import ./hotel { Room, Time, room_count, ticks_per_minute }
+import ./shifts { Shift }
 import ./shoes { Mud, ShoeSize, Shoes, Style, Wear, largest_size, smallest_size }
 
 // The book has a page for each shoe size.
 const page_count = largest_size - smallest_size + 1
 pub const guests_per_page = room_count / page_count
-
-// When the early risers first peek out, in minutes after five.
-const call_minutes = [15, 25, 34, 43, 51, 59, 66, 73, 80, 86, 92, 98]
 
 const names: [Str; room_count] = [
   "Mrs Abernathy", "Mr Applegarth", "Miss Banerjee", "Mr Blenkinsop", "Mrs Bramble",
@@ -85,8 +83,11 @@ fn Deck.deal(edit self, others: [Guest], edit rng: Rng) -> Clues {
 }
 
 // The call of the guest who is this far down the order of rising.
-fn early_call(rank: Size) -> EarlyCall? {
-  EarlyCall { time: (try call_minutes.get(rank)) * ticks_per_minute, has_train: rank % 2 == 1 }
+fn early_call(shift: Shift, rank: Size) -> EarlyCall? {
+  EarlyCall {
+    time: (try shift.call_minute(rank)) * ticks_per_minute,
+    has_train: shift.has_train(rank),
+  }
 }
 
 fn shuffled_rooms(edit rng: Rng) -> List<Int> {
@@ -114,7 +115,7 @@ proof fn ranks_in_order(end: Size, size: ShoeSize) {
   if end > 0 { ranks_in_order(end - 1, size) }
 }
 
-pub fn Book.new(edit rng: Rng) -> Book {
+pub fn Book.new(shift: Shift, edit rng: Rng) -> Book {
   var decks = List<Deck>(), guests = List<Guest>()
   for size in smallest_size..=largest_size { decks.push(Deck.new(size, edit rng)) }
 
@@ -139,7 +140,7 @@ pub fn Book.new(edit rng: Rng) -> Book {
     guests.push(Guest {
       name: names[name_ranks[room]],
       clues: dealt,
-      call: early_call(rising_ranks[room]),
+      call: early_call(shift, rising_ranks[room]),
     })
   }
 

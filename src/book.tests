@@ -1,6 +1,6 @@
-fn book_for(seed: u32) -> Book {
+fn book_for(seed: u32, shift: Shift = :usual) -> Book {
   var rng = random.new(seed)
-  Book.new(edit rng)
+  Book.new(shift, edit rng)
 }
 
 test "a seed always gives the same book, and another seed another" {
@@ -13,14 +13,17 @@ test "each trait has the four wordings that dealing relies on" {
   expect Mud.all.all(mud => Remark.all.count(remark => remark.mud == mud) >= 4)
 }
 
-test "forty guests have forty names and forty different pairs" (seed: u32) {
-  guests = book_for(seed).guests
+test "forty guests have forty names and forty different pairs" (seed: u32, shift: Shift) {
+  guests = book_for(seed, shift).guests
   expect Set.of(guests.map(guest => guest.name)).size == 40
   expect Set.of(guests.map(guest => guest.clues.shoes())).size == 40
 }
 
-test "every page has five guests, and some would wear each other's shoes" (seed: u32) {
-  book = book_for(seed)
+test "every page has five guests, and some would wear each other's shoes" (
+  seed: u32,
+  shift: Shift,
+) {
+  book = book_for(seed, shift)
   for size in smallest_size..=largest_size {
     page = book.page(size)
     expect page.size == 5
@@ -38,4 +41,20 @@ test "they rise from 5:15 to 6:38, and every second one has a train" (seed: u32)
   calls = book_for(seed).calls().map(((_, call)) => call)
   expect hotel.clock_face(calls[0].time) == "5:15" and hotel.clock_face(calls[11].time) == "6:38"
   for rank, call in calls { expect call.has_train == (rank % 2 == 1) }
+}
+
+// The early calls, with a star for a train.
+fn timetable(book: Book) -> Text {
+  book.calls()
+    .map(((_, call)) => "{hotel.clock_face(call.time)}{if call.has_train { "*" } else { "" }}")
+    .join(" ")
+}
+
+test "each shift has its own times and trains" (seed: u32) {
+  expect timetable(book_for(seed, :quiet)) == "5:45 6:00 6:15 6:30"
+  expect timetable(book_for(seed, :usual))
+    == "5:15 5:25* 5:34 5:43* 5:51 5:59* 6:06 6:13* 6:20 6:26* 6:32 6:38*"
+  expect timetable(book_for(seed, :rush))
+    == "5:10 5:14* 5:18 5:22* 5:26 5:30* 5:34 5:38* 5:42 5:46* 5:50 5:54* "
+      + "5:58 6:02* 6:06 6:10* 6:14 6:18* 6:22 6:26* 6:30 6:34* 6:38 6:42*"
 }

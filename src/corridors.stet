@@ -42,7 +42,8 @@ fn header(state: App) {
   seconds = today.now % ticks_per_minute * 60 / ticks_per_minute
   ui.row(gap: 2, () => {
     ui.label("{clock_face(today.now)}:{seconds.zero_pad(2)}", style: look.brass)
-    ui.label("breakfast gong at {clock_face(gong_time)}", style: look.faint)
+    ui.label("gong at {clock_face(gong_time)}", style: look.faint)
+    ui.label(state.morning_name())
     ui.spacer()
     ui.label("{state.mats_to_do().with_noun("mat", "mats")} to do")
     ui.label(

@@ -9,12 +9,16 @@ import screen_io { ScreenIo }
 import terminal
 import extra/term_ui as ui
 import ./app { App }
+import ./shifts { Shift }
 import ./view
 
 // Return a hotel's muddled shoes before the guests wake.
-data Options is cli.Cli {
-  seed: u32?,  // play the morning with this number
+data Options {
+  seed: u32?,             // play the morning with this number
+  shift: Shift = :usual,  // how many guests rise early
 }
+
+Options is cli.Cli { shift as "--shift" }
 
 // How long the program has to finish after a signal such as SIGTERM.
 const time_to_stop = 5s
@@ -36,7 +40,7 @@ fn run_on_screen(edit app: App) -> ui.Ending {
 
 fn main() -> u8 {
   options = cli.read<Options>("shoes") catch e { return cli.report(e) }
-  var app = App.new(options.seed else u32(Random.below(100_000)))
+  var app = App.new(options.seed else u32(Random.below(100_000)), options.shift)
   app.screen = :instructions
   ending = run_on_screen(edit app) catch e {
     return io.report(1, "shoes: can't use the terminal: {e}")

@@ -82,3 +82,22 @@ test "--seed chooses the morning" {
   Stdin.after(2s, "q")
   expect main() == 0 and Stdout.out.contains("morning 1234")
 }
+
+test "--shift chooses the shift, with or without a seed, and the default is usual" {
+  run_as_written()
+  (words, name) = each(
+    ("--shift quiet", "quiet morning "),
+    ("--shift usual", "usual morning "),
+    ("--seed 7 --shift rush", "rush morning 7 "),
+    ("--seed 7", "usual morning 7 "),
+  )
+  Env.arguments = words.words().map(word => "{word}")
+  Stdin.after(1s, "q")
+  expect main() == 0 and last_screen().contains(name)
+}
+
+test "any other shift is refused, with a message that names the three" {
+  Env.arguments = ["--shift", each("busy", "", "Rush", "r", "0")]
+  expect main() == 2
+  expect Log.lines.any(line => ["quiet", "usual", "rush"].all(name => line.contains(name)))
+}

@@ -3,6 +3,7 @@ import random { Rng }
 import ./book { Book, Pair }
 import ./hotel { Direction, Room, Spot, Time, gong_time, room_count }
 import ./peek { Peek }
+import ./shifts { Shift }
 import ./whereabouts { Hand, Place, Whereabouts }
 
 const foot_of_main_stairs = Spot { floor: 0, position: 6 }
@@ -83,12 +84,12 @@ spec fn Morning.follows_from(self, left: [Place], since: Time) -> Bool {
   }
 }
 
-pub fn Morning.new(seed: Int) -> Morning {
+pub fn Morning.new(seed: Int, shift: Shift = :usual) -> Morning {
   claim result.pairs.is_muddled()
   claim result.now == 0 and result.peeks.is_empty()
 
   var rng = random.new(seed)
-  guest_book = Book.new(edit rng)
+  guest_book = Book.new(shift, edit rng)
   Morning { pairs: muddled_pairs(guest_book, edit rng), book: guest_book }
 }
 

@@ -70,8 +70,8 @@ test "a lookalike can be taken back while its admirer dresses" {
   expect reactions(today, room) == [:approves(planted), :wears(own)]
 }
 
-test "everyone has looked out by the gong, and nothing happens after it" (seed: u32) {
-  var today = Morning.new(seed)
+test "everyone has looked out by the gong, and nothing happens after it" (seed: u32, shift: Shift) {
+  var today = Morning.new(seed, shift)
   today.walk(:left)
   today.wait(gong_time)
   expect today.is_over() and Set.of(today.peeks.map(seen => seen.room)).size == 40

@@ -4,7 +4,7 @@ import ./hotel { clock_face }
 
 fn sample_book() -> Book {
   var rng = random.new(1)
-  Book.new(edit rng)
+  Book.new(:usual, edit rng)
 }
 
 fn peek_times(call: EarlyCall?) -> Text {

@@ -1,6 +1,7 @@
 import ./errands
 import ./hotel { Direction, gong_time }
 import ./peek { Reaction }
+import ./shifts { Shift }
 import ./whereabouts { Hand }
 
 test "a swap is listed, and so is the complaint of the guest it leaves shoeless" {
@@ -110,9 +111,10 @@ fn visit(edit today: Morning, edit mats_by_tick: List<List<Int?>>, room: Room, h
 
 test "whatever the porter does, the list matches a plain reading of the rules" (
   seed: u32,
+  shift: Shift,
   moves: List<Move>,
 ) {
-  var today = Morning.new(seed), mats = List<List<Int?>>()
+  var today = Morning.new(seed, shift), mats = List<List<Int?>>()
   for move in moves {
     match move {
       :walk(direction) => act(edit today, edit mats, (edit day) => day.walk(direction))

@@ -56,7 +56,7 @@ fn current_screen(edit state: App, rows: Size) {
   match state.screen {
     :corridors => play(edit state, rows)
     :instructions => {
-      pages.instructions()
+      pages.instructions(state)
       key_line("enter to the corridors  q quit")
       page_keys(edit state, opened_by: '?')
     }
@@ -99,8 +99,8 @@ fn quit_or_ask(edit state: App) {
 fn ending(edit state: App) {
   pages.managers_list(state)
   key_line("↑↓ scroll  r replay this morning  n next morning  q quit")
-  if ui.is_pressed(:char('r')) { state = App.new(state.seed) }
-  if ui.is_pressed(:char('n')) { state = App.new(state.seed +% 1) }
+  if ui.is_pressed(:char('r')) { state = App.new(state.seed, state.shift) }
+  if ui.is_pressed(:char('n')) { state = App.new(state.seed +% 1, state.shift) }
   if ui.is_pressed(:char('q')) { quit_or_ask(edit state) }
 }
 

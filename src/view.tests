@@ -8,13 +8,14 @@ import ./errands
 import ./hotel { Room, door_number, room_count }
 import ./morning { Morning }
 import ./report { Report }
+import ./shifts { Shift }
 import ./shoes { Mud, Shoes, Wear }
 import ./whereabouts { Place }
 
 type Game { state: App, session: ui.Session }
 
-fn Game.new(seed: u32 = 1, size: (Int, Int) = (80, 24)) -> Game {
-  Game { state: App.new(seed), session: ui.Session.new(size) }
+fn Game.new(seed: u32 = 1, shift: Shift = :usual, size: (Int, Int) = (80, 24)) -> Game {
+  Game { state: App.new(seed, shift), session: ui.Session.new(size) }
 }
 
 fn Game.frame_after(edit self, keys: Str) -> tui.Frame {
@@ -883,4 +884,48 @@ test "a key that comes right after a resize goes to the new screen" {
   _ = game.press("lg")
   game.session.resize(small)
   expect game.press("y").contains("The hotel needs") and game.state.today.now == 1
+}
+
+test "usual morning 7 is as it was, and says which it is" {
+  var game = Game.new(7)
+  screen = game.press("l")
+  expect screen.contains("usual morning 7 ")
+    and shows_pair(screen, "▶ On the mat ∩∩ size 7 bed slippers")
+  expect screen.contains("(106)")
+    and screen.contains("Up next: 5:15 407, size 10, map, compass  5:25* 404")
+}
+
+test "on the rush shift, the book begins with 24 early risers, and the rest have no time" {
+  var game = Game.new(7, :rush)
+  rows = scrolling_rows(game.press("b")) + scrolling_rows(game.press("\x1b[F")).last_items(18)
+  times = rows.map(row => row.words().first_where(word => word.contains(":")).map(word => "{word}"))
+  expect times.size == 40 and times[24..].all(time => time is none)
+  for rank in 0..24 {
+    expect times[rank] == hotel.clock_face(40 + 16 * rank) + if rank % 2 == 1 { "*" } else { "" }
+  }
+}
+
+test "on the quiet shift, four doors show z, and nothing is overheard until 5:45" {
+  var game = Game.new(7, :quiet)
+  start = game.press("")
+  expect List.filled_by(40, room => drawn_door(start, room)).count(door => door.ends_with("z")) == 4
+  expect game.press(".".repeat(44)).contains("Snoring")
+
+  screen = game.press(".")
+  expect screen.starts_with("5:45:00") and screen.contains(" 0 complaints")
+  expect screen.count(" nods ") + screen.count(" grumbles") == 1
+}
+
+test "the instructions, the corridors and the list each show the shift and the whole number" {
+  shift = each(Shift.all)
+  var game = Game.new(4294967295, shift)
+  top = game.press(each("?", "", ".".repeat(119), "gy")).lines()[0]
+  expect top.contains("{shift.name} morning 4294967295 ") and not top.contains("…")
+}
+
+test "r and n keep the shift, and the last number is followed by 0" {
+  shift = each(Shift.all)
+  (key, number): (Str, u32) = each(("r", 4294967295), ("n", 0))
+  var game = Game.new(4294967295, shift), fresh = Game.new(number, shift)
+  expect game.press("lzgy{key}") == fresh.press("") and game.state == fresh.state
 }
