@@ -34,6 +34,7 @@ These hold on every shift.
 - A guest leaves a rejected pair on the mat. They complain if they're dressed, and only grumble if they aren't.
 - Every ring at the desk counts as a complaint, and so does every rejection by a dressed guest, even if they've complained before. A grumble doesn't.
 - Every third early riser usually starts with a plausible pair that isn't theirs.
+- If more guests look out at once than "Overheard" has rows, as they can on the rush shift, its last row has the rest in brief.
 - A pair that's been worn away can't be got back. Swaps aren't revealed until the end.
 - Each size from 5 to 12 has five guests. Size and style can be seen from anywhere, but mud and wear only within reach.
 - The key to the clues has each clue once, worded as in the guest book, beside its style, wear or mud, worded as on a pair. It's the same on every morning, and reading it changes nothing.

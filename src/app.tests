@@ -136,11 +136,12 @@ fn App.check_choices(self) {
 
 test "the game chooses a pair after a step or a trade, and leaves the choice alone otherwise" (
   drawn_seed: u32,
+  shift: Shift,
   minutes: Minutes,
   moves: Moves,
 ) {
   set_time_limit(120s)
-  var state = App.new(drawn_seed)
+  var state = App.new(drawn_seed, shift)
 
   // Few random walks would fill both hands.
   for hand in Hand.all.first_items(each(0..=2)) {

@@ -9,6 +9,7 @@ import ./entries
 import ./hotel { clock_face, door_number, gong_time, ticks_per_minute }
 import ./look { run }
 import ./morning { Morning }
+import ./peek { Peek }
 import ./report
 import ./whereabouts { Place }
 
@@ -124,11 +125,20 @@ fn news(today: Morning) {
   heading("Overheard")
   ui.with_size((_, rows) => {
     if today.peeks.is_empty() { ui.label("Snoring, on four floors.", style: look.faint) }
+
+    // On the rush shift, more guests can look out at once than there are rows.
+    latest = today.peeks.filter(seen => seen.time == today.peeks.last()?.time)
+    if 0 < rows < latest.size {
+      for seen in latest[..rows - 1] { news_line(report.peek_line(today.book, seen), [seen]) }
+      return news_line(report.brief_line(latest[rows - 1..]), latest[rows - 1..])
+    }
+
     for seen in today.peeks.last_items(rows) {
-      ui.label(
-        report.peek_line(today.book, seen),
-        style: if seen.is_complaint() { look.bad } else { look.plain },
-      )
+      news_line(report.peek_line(today.book, seen), [seen])
     }
   })
+}
+
+fn news_line(line: Str, peeks: [Peek]) {
+  ui.label(line, style: if peeks.any(seen => seen.is_complaint()) { look.bad } else { look.plain })
 }

@@ -2,7 +2,7 @@
 import ./book { Book, Pair }
 import ./hotel { Room, clock_face, door_number, gong_time, room_count }
 import ./morning { Morning }
-import ./peek { Peek }
+import ./peek { Peek, Reaction }
 
 // A guest who left in someone else's shoes.
 pub data Swap { wearer: Room, pair: Pair }
@@ -111,6 +111,21 @@ pub fn peek_line(guest_book: Book, seen: Peek) -> Text {
   }
 
   "{clock_face(seen.time)} {guest_label(guest_book, seen.room)} {deed}"
+}
+
+table brief_deed(reaction: Reaction) -> Str {
+  :rings_desk   => "rings"
+  :approves(_)  => "nods"
+  :wears(_)     => "walks off"
+  :grumbles(_)  => "grumbles"
+  :complains(_) => "complains"
+}
+
+// For guests who looked out at the same time as the one on the line above.
+pub fn brief_line(peeks: [Peek]) -> Text {
+  "     Meanwhile, "
+    + peeks.map(seen => "{door_number(seen.room)} {brief_deed(seen.reaction)}").join(", ")
+    + "."
 }
 
 // What's overheard of a guest who accepts a pair is the same whichever pair that is.

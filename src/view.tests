@@ -69,10 +69,13 @@ fn matching_entries(screen: Str) -> List<Str> {
   })
 }
 
-test "on the smallest screen, each pair fits the entry of its owner and no other" (seed: u32) {
+test "on the smallest screen, each pair fits the entry of its owner and no other" (
+  seed: u32,
+  shift: Shift,
+) {
   set_time_limit(120s)
   for room in 0..room_count {
-    var game = Game.new(seed)
+    var game = Game.new(seed, shift)
     screen = game.go(room)
     pair = game.state.today.pairs.pair_at(:mat(room)) else panic("a mat starts empty")
     expect matching_entries(screen).map(line => line[3..6].to_int()) == [door_number(pair.owner)]
@@ -151,12 +154,13 @@ test "the same morning can be played again, or the next" {
 
 test "no keys panic, on a screen of any size" (
   seed: u32,
+  shift: Shift,
   choices: List<u8>,
   columns: u8,
   rows: u8,
 ) {
   set_time_limit(120s)
-  var game = Game.new(seed)
+  var game = Game.new(seed, shift)
   _ = game.press("")
   for choice in choices {
     events = game.session.active_events()
@@ -214,9 +218,9 @@ table Input   | keys: Str {
 
 type Inputs = List<Input> where it.size <= 60
 
-test "the keys do to the morning just what they say" (seed: u32, inputs: Inputs) {
+test "the keys do to the morning just what they say" (seed: u32, shift: Shift, inputs: Inputs) {
   set_time_limit(120s)
-  var game = Game.new(seed), today = Morning.new(seed)
+  var game = Game.new(seed, shift), today = Morning.new(seed, shift)
   for input in inputs {
     match input {
       :left => today.walk(:left)
@@ -234,11 +238,15 @@ test "the keys do to the morning just what they say" (seed: u32, inputs: Inputs)
   }
 }
 
-test "the last screen has each line of the list once, in order" (seed: u32, inputs: Inputs) {
+test "the last screen has each line of the list once, in order" (
+  seed: u32,
+  shift: Shift,
+  inputs: Inputs,
+) {
   set_time_limit(120s)
-  var game = Game.new(seed)
+  var game = Game.new(seed, shift)
   _ = game.press(inputs.map(input => "{input.keys}").join("") + "gy")
-  game.session.resize((80, 170))
+  game.session.resize((80, 220))
   screen = game.press("")
 
   guest_book = game.state.today.book
@@ -257,10 +265,11 @@ test "the last screen has each line of the list once, in order" (seed: u32, inpu
 
 test "mud and wear are shown for the pairs within reach, and no others" (
   seed: u32,
+  shift: Shift,
   inputs: Inputs,
 ) {
   set_time_limit(120s)
-  var game = Game.new(seed)
+  var game = Game.new(seed, shift)
   for input in inputs {
     screen = game.press(input.keys)
     today = game.state.today
@@ -341,11 +350,12 @@ fn drawn_door(screen: Str, room: Room) -> Text {
 
 test "every mat shows the size and style of the pair that's on it" (
   seed: u32,
+  shift: Shift,
   is_tall: Bool,
   inputs: Inputs,
 ) {
   set_time_limit(120s)
-  var game = Game.at(seed, 0, is_tall)
+  var game = Game.at(seed, shift, 0, is_tall)
   screen = game.press(inputs.map(input => "{input.keys}").join(""))
   today = game.state.today
   for room in 0..room_count {
@@ -360,9 +370,9 @@ test "every mat shows the size and style of the pair that's on it" (
   }
 }
 
-test "the whole book gives each guest their own size and clues" (seed: u32) {
+test "the whole book gives each guest their own size and clues" (seed: u32, shift: Shift) {
   set_time_limit(120s)
-  var game = Game.new(seed, size: (80, 50))
+  var game = Game.new(seed, shift, size: (80, 50))
   lines = game.press("b").lines().map(line => line.words().list().join(" "))
   for room in 0..room_count {
     Guest { name, clues, .. } = game.state.today.book.guests[room]
@@ -405,8 +415,8 @@ test "a guest who has left can be told from a sleeper whose mat is empty, withou
 type Minutes = Int where 0 <= it < 120
 
 // A game that's this far into the morning, so that a few inputs can reach any time of it.
-fn Game.at(seed: u32, minutes: Minutes, is_tall: Bool) -> Game {
-  var game = Game.new(seed, size: (80, if is_tall { 30 } else { 24 }))
+fn Game.at(seed: u32, shift: Shift, minutes: Minutes, is_tall: Bool) -> Game {
+  var game = Game.new(seed, shift, size: (80, if is_tall { 30 } else { 24 }))
   for _ in 0..minutes { game.state.wait_a_minute() }
   game
 }
@@ -429,12 +439,13 @@ fn expected_mark(today: Morning, room: Room) -> Str {
 
 test "without color, every door says what its guest is doing, and whether chalk points to it" (
   seed: u32,
+  shift: Shift,
   minutes: Minutes,
   is_tall: Bool,
   inputs: Inputs,
 ) {
   set_time_limit(120s)
-  var game = Game.at(seed, minutes, is_tall)
+  var game = Game.at(seed, shift, minutes, is_tall)
   for input in inputs {
     screen = game.press(input.keys)
     today = game.state.today
@@ -500,12 +511,13 @@ fn contrast(style: tui.Style) -> F64 {
 
 test "whatever has a background of its own can be read, with 16 colors or 256" (
   seed: u32,
+  shift: Shift,
   minutes: Minutes,
   is_tall: Bool,
   inputs: Inputs,
 ) {
   set_time_limit(120s)
-  var game = Game.at(seed, minutes, is_tall), styles = List<tui.Style>()
+  var game = Game.at(seed, shift, minutes, is_tall), styles = List<tui.Style>()
   for input in inputs {
     for line in game.frame_after(input.keys).runs() {
       for run in line {
@@ -577,14 +589,28 @@ fn check_open_page(state: App, screen: Str) {
     == List.filled_by(5, line => "{line + 1} {expected_entry(state, rooms[line])}")
 }
 
+// Only on the rush shift can more be said at once than there are rows. The last row then has the
+// rest in brief.
+fn check_overheard(state: App, screen: Str, heard_before: Size) {
+  said = state.today.peeks[heard_before..]
+  rows = if has_roof(screen) { 3 } else { 2 }
+  in_full = if state.shift is :rush and said.size > rows { rows - 1 } else { said.size }
+  for seen in said[..in_full] {
+    expect screen.contains(report.peek_line(state.today.book, seen))
+  }
+
+  if in_full < said.size { expect screen.contains(report.brief_line(said[in_full..])) }
+}
+
 test "the panels show what's within reach, its page of the book, and all that was just said" (
   seed: u32,
+  shift: Shift,
   minutes: Minutes,
   is_tall: Bool,
   inputs: Inputs,
 ) {
   set_time_limit(120s)
-  var game = Game.at(seed, minutes, is_tall)
+  var game = Game.at(seed, shift, minutes, is_tall)
   for input in inputs {
     heard_before = game.state.today.peeks.size
     screen = game.press(input.keys)
@@ -593,9 +619,7 @@ test "the panels show what's within reach, its page of the book, and all that wa
 
     check_reach(game.state, screen)
     check_open_page(game.state, screen)
-    for seen in today.peeks[heard_before..] {
-      expect screen.contains(report.peek_line(today.book, seen))
-    }
+    check_overheard(game.state, screen, heard_before)
   }
 }
 
@@ -670,10 +694,11 @@ test "the key has every clue once, whole, under what the game takes it to mean, 
 
 test "a player who knows only what the screens say can name any pair's owner" (
   seed: u32,
+  shift: Shift,
   room: Room,
 ) {
   set_time_limit(120s)
-  var game = Game.new(seed)
+  var game = Game.new(seed, shift)
   screen = game.go(room)
   seen = screen.lines().first_where(line => line.starts_with("▶")) else panic("no pair is examined")
   telling = game.read_key().filter(meaning => seen.contains(meaning.stands_for))
@@ -705,11 +730,12 @@ test "the key has 68 clues, and is the same on another morning" {
 
 test "at any time of any morning, the key is the same, and reading it changes nothing" (
   seed: u32,
+  shift: Shift,
   minutes: Minutes,
   inputs: Inputs,
 ) {
   set_time_limit(120s)
-  var game = Game.at(seed, minutes, false), other = Game.new()
+  var game = Game.at(seed, shift, minutes, false), other = Game.new()
   _ = game.press(inputs.map(input => "{input.keys}").join(""))
   if game.state.today.is_over() { return }
 
@@ -928,4 +954,15 @@ test "r and n keep the shift, and the last number is followed by 0" {
   (key, number): (Str, u32) = each(("r", 4294967295), ("n", 0))
   var game = Game.new(4294967295, shift), fresh = Game.new(number, shift)
   expect game.press("lzgy{key}") == fresh.press("") and game.state == fresh.state
+}
+
+test "when many guests look out at once on the rush shift, each of them is overheard" {
+  var game = Game.at(7, :rush, 0, is_tall: each(false, true))
+
+  // Guests who keep finding the wrong pair keep looking out.
+  for _ in 0..119 {
+    heard_before = game.state.today.peeks.size
+    screen = game.press(".")
+    check_overheard(game.state, screen, heard_before)
+  }
 }
