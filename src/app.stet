@@ -65,6 +65,8 @@ pub fn App.new(seed: u32, shift: Shift = :usual) -> App {
 
 pub fn App.morning_name(self) -> Text { "{@shift.name} morning {@seed}" }
 
+pub fn App.can_change_shift(self) -> Bool { @today.now == 0 }
+
 // The pairs on the mat and in his hands, in the order that they're shown.
 fn within_reach(today: Morning) -> List<Pair> {
   var places: List<Place> = [:hand(:left), :hand(:right)]

@@ -5,6 +5,14 @@ pub type Shift = quiet | usual | rush
 const quiet_minutes = [45, 60, 75, 90]
 const usual_minutes = [15, 25, 34, 43, 51, 59, 66, 73, 80, 86, 92, 98]
 
+pub fn Shift.next(self) -> Shift {
+  match self {
+    :quiet => :usual
+    :usual => :rush
+    :rush => :quiet
+  }
+}
+
 // When the guest who is this far down the order of rising first peeks out, in minutes after five.
 // Returns none for one who sleeps until the gong.
 pub fn Shift.call_minute(self, rank: Size) -> Int? {

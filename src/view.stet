@@ -57,7 +57,9 @@ fn current_screen(edit state: App, rows: Size) {
     :corridors => play(edit state, rows)
     :instructions => {
       pages.instructions(state)
-      key_line("enter to the corridors  q quit")
+      offer = if state.can_change_shift() { "s next shift  " } else { "" }
+      key_line("enter to the corridors  {offer}q quit")
+      shift_key(edit state)
       page_keys(edit state, opened_by: '?')
     }
     :whole_book => {
@@ -84,6 +86,14 @@ fn page_keys(edit state: App, opened_by: Char) {
   if ui.is_pressed(:char('q')) {
     state.screen = :corridors
     quit_or_ask(edit state)
+  }
+}
+
+fn shift_key(edit state: App) {
+  if state.can_change_shift() and ui.is_pressed(:char('s')) {
+    screen = state.screen
+    state = App.new(state.seed, state.shift.next())
+    state.screen = screen
   }
 }
 
@@ -182,5 +192,6 @@ fn play(edit state: App, rows: Size) {
   if ui.is_pressed(:char('b')) { state.screen = :whole_book }
   if ui.is_pressed(:char('c')) { state.screen = :clue_key }
   if ui.is_pressed(:char('?')) { state.screen = :instructions }
+  shift_key(edit state)
   if ui.is_pressed(:char('q')) { quit_or_ask(edit state) }
 }

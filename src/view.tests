@@ -966,3 +966,42 @@ test "when many guests look out at once on the rush shift, each of them is overh
     check_overheard(game.state, screen, heard_before)
   }
 }
+
+fn start_of(seed: u32, shift: Shift) -> Text {
+  var game = Game.new(seed, shift)
+  game.press("")
+}
+
+test "s deals the same number on each shift in turn, until the clock has moved" {
+  var game = Game.new(7)
+  expect game.press("?s").starts_with("╭ Shoes at Every Door: rush morning 7 ")
+  expect game.press("\r") == start_of(7, :rush)
+  expect game.press("s") == start_of(7, :quiet) and game.press("s") == start_of(7, :usual)
+
+  screen = game.press("l")
+  expect game.press("s") == screen
+  expect screen.starts_with("5:00:15") and screen.contains("usual morning 7 ")
+}
+
+test "s works, and is mentioned, on the instructions and in the corridors before the clock moves" {
+  var game = Game.new(7)
+  (moves, has_moved) =
+    each(("", false), ("jz\t1", false), ("lgyr", false), ("l", true), (".", true))
+  page = each("", "?")
+  expect game.press(moves + page).contains("s next shift") != has_moved
+
+  before = game.state
+  screen = game.press("s")
+  expect game.state.screen == before.screen and not screen.contains("…")
+  expect if has_moved { game.state == before } else { screen.contains("rush morning 7 ") }
+}
+
+test "s does nothing on any other screen, or on a small terminal" {
+  var game = Game.new(7)
+  (keys, size) =
+    each(("b", (80, 24)), ("c", (80, 24)), ("g", (80, 24)), ("gy", (80, 24)), ("", small))
+  _ = game.press(keys)
+  screen = game.resize(size)
+  expect game.press("s") == screen and game.state.shift is :usual
+  expect not screen.contains("s next shift")
+}
