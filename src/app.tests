@@ -8,7 +8,7 @@ const first_riser: Room = 24
 const train_catcher: Room = 9
 
 fn App.visit(edit self, room: Room, hand: Hand) {
-  for direction in errands.route(@today.porter, room) { @walk(direction) }
+  for direction in @today.porter.route_to(room) { @walk(direction) }
   @use_hand(hand)
 }
 
@@ -165,7 +165,7 @@ test "the game chooses afresh when a guest wears the chosen pair away, whatever 
   }
 
   // Room 404 leaves at 5:59 in the pair that's there from the start.
-  for direction in errands.route(state.today.porter, 33) { state.walk(direction) }
+  for direction in state.today.porter.route_to(33) { state.walk(direction) }
   state.wait_until(58)
   state.check_choices()
   expect state.today.next_peek(33) is not none

@@ -1,6 +1,6 @@
 // Plays whole mornings, to check that the clock is tight but fair.
 import ./book { Pair }
-import ./errands { go, route }
+import ./errands { go }
 import ./hotel { Room, gong_time, room_count, ticks_per_minute }
 import ./morning { Morning }
 import ./report { Report }
@@ -11,7 +11,7 @@ import ./whereabouts { Hand }
 type Porter { today: Morning, examined: Set<Pair> = Set(), visits: List<(Room, Hand?)> = [] }
 
 fn Porter.distance(self, room: Room) -> Int {
-  route(@today.porter, room).sum(direction => direction.ticks)
+  @today.porter.route_to(room).sum(direction => direction.ticks)
 }
 
 fn Porter.held(self, hand: Hand) -> Pair? { @today.pairs.pair_at(:hand(hand)) }

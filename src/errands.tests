@@ -1,29 +1,10 @@
 // Ways for tests to send the porter about.
 import ./book { Pair }
-import ./hotel { Direction, Room, Spot }
+import ./hotel { Room }
 import ./morning { Morning }
 
-// A quickest way to a door.
-pub fn route(from: Spot, room: Room) -> List<Direction> {
-  floor = room / 10
-  position = room % 10 + room % 10 / 5 + 1
-  if floor == from.floor { return along(from.position, position) }
-
-  stairs = [0, 6, 12].min_by(at => (at - from.position).abs() + (at - position).abs())
-    else panic("no stairs")
-  climb = List.filled(
-    (floor - from.floor).abs(),
-    if floor > from.floor { Direction.up } else { Direction.down },
-  )
-  along(from.position, stairs) + climb + along(stairs, position)
-}
-
-fn along(from: Int, to: Int) -> List<Direction> {
-  List.filled((to - from).abs(), if to > from { Direction.right } else { Direction.left })
-}
-
 pub fn go(edit today: Morning, room: Room) {
-  for direction in route(today.porter, room) { today.walk(direction) }
+  for direction in today.porter.route_to(room) { today.walk(direction) }
 }
 
 pub fn mat_of(today: Morning, pair: Pair) -> Room {

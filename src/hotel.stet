@@ -7,6 +7,7 @@ pub const room_count = floor_count * rooms_per_floor
 // A corridor has stairs, five doors, stairs, five doors and stairs.
 pub const corridor_length = 13
 const stairs_spacing = 6
+const staircases: [Position; 3] = [0, stairs_spacing, 2 * stairs_spacing]
 
 // Time is counted in ticks from five o'clock. The porter passes one door in a tick.
 pub const ticks_per_minute = 4
@@ -73,4 +74,28 @@ pub fn Spot.neighbor(self, direction: Direction) -> Spot? {
     floor: try Floor.of(@floor + direction.upward),
     position: try Position.of(@position + direction.across),
   }
+}
+
+pub fn door_spot(room: Room) -> Spot {
+  claim result.room() == room
+
+  place = room % rooms_per_floor
+  Spot { floor: room / rooms_per_floor, position: place + place / (stairs_spacing - 1) + 1 }
+}
+
+// A quickest way to a door.
+pub fn Spot.route_to(self, room: Room) -> List<Direction> {
+  door = door_spot(room)
+  if door.floor == @floor { return along(@position, door.position) }
+
+  stairs = staircases.min_by(at => (at - @position).abs() + (at - door.position).abs())
+    else panic("there are no stairs")
+  flight: Direction = if door.floor > @floor { :up } else { :down }
+  along(@position, stairs)
+    + List.filled((door.floor - @floor).abs(), flight)
+    + along(stairs, door.position)
+}
+
+fn along(from: Position, to: Position) -> List<Direction> {
+  List.filled((to - from).abs(), if to > from { Direction.right } else { Direction.left })
 }

@@ -24,3 +24,13 @@ test "there's no way out of the building" {
   expect Spot { floor: 0, position: 0 }.neighbor(each(:left, :down)) is none
   expect Spot { floor: 3, position: 12 }.neighbor(each(:right, :up)) is none
 }
+
+test "a route leads from any spot to its door" {
+  for start in 0..floor_count * corridor_length {
+    for room in 0..room_count {
+      var spot = Spot { floor: start / corridor_length, position: start % corridor_length }
+      for direction in spot.route_to(room) { spot = spot.neighbor(direction) else panic("a wall") }
+      expect spot.room() == room
+    }
+  }
+}

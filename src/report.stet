@@ -74,6 +74,8 @@ spec fn is_swap(today: Morning, listed: Swap) -> Bool {
     and today.pairs.places[listed.pair.owner] == :feet(listed.wearer)
 }
 
+pub fn Report.is_spotless(self) -> Bool { @swaps.is_empty() and @complaints.is_empty() }
+
 pub fn Report.tally(self) -> Text {
   "{@swaps.size.with_noun("swap", "swaps")}, {@complaints.size.with_noun("complaint", "complaints")}"
 }

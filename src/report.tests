@@ -1,4 +1,3 @@
-import ./errands
 import ./hotel { Direction, gong_time }
 import ./shifts { Shift }
 import ./whereabouts { Hand }
@@ -103,7 +102,7 @@ fn act(edit today: Morning, edit mats_by_tick: List<List<Int?>>, action: fn(edit
 }
 
 fn visit(edit today: Morning, edit mats_by_tick: List<List<Int?>>, room: Room, hand: Hand) {
-  for direction in errands.route(today.porter, room) {
+  for direction in today.porter.route_to(room) {
     act(edit today, edit mats_by_tick, (edit day) => day.walk(direction))
   }
 
@@ -134,4 +133,14 @@ test "whatever the porter does, the list matches a plain reading of the rules" (
   expect outcome.in_own_shoes == plain.in_own_shoes
   expect outcome.swaps.map(listed => (Int(listed.pair.owner), Int(listed.wearer))) == plain.swaps
   expect outcome.complaints.map(seen => (Int(seen.time), Int(seen.room))) == plain.complaints
+}
+
+test "one swap or one complaint is enough to spoil a morning" {
+  clean = Report { in_own_shoes: 40, swaps: [], complaints: [] }
+  expect clean.is_spotless()
+  expect not Report { ..clean, swaps: [Swap { wearer: 0, pair: Pair { owner: 1 } }] }.is_spotless()
+  expect not Report {
+    ..clean,
+    complaints: [Peek { time: 60, room: 0, reaction: :rings_desk }],
+  }.is_spotless()
 }

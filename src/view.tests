@@ -52,7 +52,7 @@ test "a small terminal pauses the game" {
 }
 
 fn Game.go(edit self, room: Room) -> Text {
-  @press(errands.route(@state.today.porter, room).map(step => "{walking_keys(step).1}").join(""))
+  @press(@state.today.porter.route_to(room).map(step => "{walking_keys(step).1}").join(""))
 }
 
 // Reads the screen as a player would. Returns the book's lines that fit the pair being looked at.
