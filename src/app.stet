@@ -1,5 +1,6 @@
 // The state of the interface. This module knows nothing about the terminal.
 import ./book { Pair, guests_per_page }
+import ./deal { Deal }
 import ./hotel { Direction, Room, gong_time, room_count, ticks_per_minute }
 import ./morning { Morning }
 import ./shifts { Shift }
@@ -16,8 +17,8 @@ pub type App {
   pub screen: Screen = :corridors,
   // This question covers the screen, so that asking it on a small terminal disturbs nothing.
   pub is_asking_to_quit: Bool = false,
-  pub readonly seed: u32,
-  pub readonly shift: Shift,
+  // It's frozen because the whole App is copied for every key.
+  pub readonly deal: Frozen<Deal>,
   pub readonly today: Morning,
   // The player's guesses at owners. Guests pay no attention to them.
   pub readonly chalk_marks: Map<Pair, Room> = Map(),
@@ -29,6 +30,8 @@ pub type App {
   claim every method except [walk, use_hand, wait, wait_a_minute, wait_for_gong] {
     @today == old @today
   }
+  // The head porter's round is the same however the player plays.
+  claim every method { @deal == old @deal }
   // The examined pair is within reach, and there's one whenever any is.
   claim if @examined is some(pair) {
     can_reach(@today, pair)
@@ -60,10 +63,13 @@ spec fn stayed_put(before: Morning, after: Morning) -> Bool {
 }
 
 pub fn App.new(seed: u32, shift: Shift = :usual) -> App {
-  App { seed, shift, today: Morning.new(seed, shift) }
-}
+  // The player gets the very morning that the head porter has won.
+  claim result.today == result.deal.start
+  claim result.deal.seed == seed and result.deal.shift == shift
 
-pub fn App.morning_name(self) -> Text { "{@shift.name} morning {@seed}" }
+  dealt = Deal.new(seed, shift)
+  App { today: dealt.start, deal: Frozen.of(dealt) }
+}
 
 pub fn App.can_change_shift(self) -> Bool { @today.now == 0 }
 

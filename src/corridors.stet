@@ -49,7 +49,7 @@ fn header(state: App) {
   ui.row(gap: 2, () => {
     ui.label("{clock_face(today.now)}:{seconds.zero_pad(2)}", style: look.brass)
     ui.label("gong at {clock_face(gong_time)}", style: look.faint)
-    ui.label(state.morning_name())
+    ui.label(state.deal.name())
     ui.spacer()
     ui.label("{state.mats_to_do().with_noun("mat", "mats")} to do")
     ui.label(

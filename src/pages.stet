@@ -11,7 +11,7 @@ import ./shoes
 
 pub fn managers_list(state: App) {
   outcome = Report.new(state.today)
-  ui.panel("The manager's list for {state.morning_name()}", height: :fill, padding: (1, 0), () => {
+  ui.panel("The manager's list for {state.deal.name()}", height: :fill, padding: (1, 0), () => {
     ui.label(
       "{outcome.in_own_shoes} of {room_count} guests left in their own shoes. {outcome.tally()}."
     )
@@ -87,7 +87,7 @@ fn key_rows(meaning: Str, clues: [Text], per_row: Size, ink: Style) {
 }
 
 pub fn instructions(state: App) {
-  title = "Shoes at Every Door: {state.morning_name()}"
+  title = "Shoes at Every Door: {state.deal.name()}"
   ui.panel(title, height: :fill, gap: 1, padding: (1, 0), () => {
     ui.text(
       "Five in the morning. You have polished forty pairs of shoes, and put every one back at the wrong door. The clock moves only when you do.",

@@ -92,7 +92,7 @@ fn page_keys(edit state: App, opened_by: Char) {
 fn shift_key(edit state: App) {
   if state.can_change_shift() and ui.is_pressed(:char('s')) {
     screen = state.screen
-    state = App.new(state.seed, state.shift.next())
+    state = App.new(state.deal.seed, state.deal.shift.next())
     state.screen = screen
   }
 }
@@ -109,8 +109,8 @@ fn quit_or_ask(edit state: App) {
 fn ending(edit state: App) {
   pages.managers_list(state)
   key_line("↑↓ scroll  r replay this morning  n next morning  q quit")
-  if ui.is_pressed(:char('r')) { state = App.new(state.seed, state.shift) }
-  if ui.is_pressed(:char('n')) { state = App.new(state.seed +% 1, state.shift) }
+  if ui.is_pressed(:char('r')) { state = App.new(state.deal.seed, state.deal.shift) }
+  if ui.is_pressed(:char('n')) { state = App.new(state.deal.seed +% 1, state.deal.shift) }
   if ui.is_pressed(:char('q')) { quit_or_ask(edit state) }
 }
 

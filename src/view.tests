@@ -4,6 +4,7 @@ import extra/tui
 import ./balance
 import ./book { Guest, Pair }
 import ./clues { Clues, Luggage, Remark, Trade }
+import ./deal { Deal }
 import ./errands
 import ./hotel { Room, door_number, room_count }
 import ./morning { Morning }
@@ -74,8 +75,9 @@ test "on the smallest screen, each pair fits the entry of its owner and no other
   shift: Shift,
 ) {
   set_time_limit(120s)
+  start = App.new(seed, shift)
   for room in 0..room_count {
-    var game = Game.new(seed, shift)
+    var game = Game { state: start, session: ui.Session.new((80, 24)) }
     screen = game.go(room)
     pair = game.state.today.pairs.pair_at(:mat(room)) else panic("a mat starts empty")
     expect matching_entries(screen).map(line => line[3..6].to_int()) == [door_number(pair.owner)]
@@ -220,7 +222,7 @@ type Inputs = List<Input> where it.size <= 60
 
 test "the keys do to the morning just what they say" (seed: u32, shift: Shift, inputs: Inputs) {
   set_time_limit(120s)
-  var game = Game.new(seed, shift), today = Morning.new(seed, shift)
+  var game = Game.new(seed, shift), today = Deal.new(seed, shift).start
   for input in inputs {
     match input {
       :left => today.walk(:left)
@@ -594,7 +596,7 @@ fn check_open_page(state: App, screen: Str) {
 fn check_overheard(state: App, screen: Str, heard_before: Size) {
   said = state.today.peeks[heard_before..]
   rows = if has_roof(screen) { 3 } else { 2 }
-  in_full = if state.shift is :rush and said.size > rows { rows - 1 } else { said.size }
+  in_full = if state.deal.shift is :rush and said.size > rows { rows - 1 } else { said.size }
   for seen in said[..in_full] {
     expect screen.contains(report.peek_line(state.today.book, seen))
   }
@@ -1002,6 +1004,20 @@ test "s does nothing on any other screen, or on a small terminal" {
     each(("b", (80, 24)), ("c", (80, 24)), ("g", (80, 24)), ("gy", (80, 24)), ("", small))
   _ = game.press(keys)
   screen = game.resize(size)
-  expect game.press("s") == screen and game.state.shift is :usual
+  expect game.press("s") == screen and game.state.deal.shift is :usual
   expect not screen.contains("s next shift")
+}
+
+test "a shift and a number give the same morning, by s, r or n" (
+  seed: u32,
+  shift: Shift,
+  inputs: Inputs,
+) {
+  set_time_limit(120s)
+  played = inputs.map(input => "{input.keys}").join("") + "gy"
+  (first_seed, first_shift, keys): (u32, Shift, Text) =
+    each((seed, shift.next(), "ss"), (seed, shift, played + "r"), (seed -% 1, shift, played + "n"))
+  var game = Game.new(first_seed, first_shift)
+  _ = game.press(keys)
+  expect game.state == App.new(seed, shift)
 }
