@@ -17,6 +17,8 @@ pub type App {
   pub screen: Screen = :corridors,
   // This question covers the screen, so that asking it on a small terminal disturbs nothing.
   pub is_asking_to_quit: Bool = false,
+  // After the gong, the head porter's round can take the place of the manager's list.
+  pub is_reading_round: Bool = false,
   // It's frozen because the whole App is copied for every key.
   pub readonly deal: Frozen<Deal>,
   pub readonly today: Morning,

@@ -6,7 +6,7 @@ import ./app { App }
 import ./book { guests_per_page }
 import ./cutaway
 import ./entries
-import ./hotel { clock_face, door_number, gong_time, ticks_per_minute }
+import ./hotel { clock_face, clock_with_seconds, door_number, gong_time }
 import ./look { run }
 import ./morning { Morning }
 import ./peek { Peek }
@@ -45,9 +45,8 @@ fn heading(title: Str) {
 fn header(state: App) {
   today = state.today
   complaints = today.peeks.count(seen => seen.is_complaint())
-  seconds = today.now % ticks_per_minute * 60 / ticks_per_minute
   ui.row(gap: 2, () => {
-    ui.label("{clock_face(today.now)}:{seconds.zero_pad(2)}", style: look.brass)
+    ui.label(clock_with_seconds(today.now), style: look.brass)
     ui.label("gong at {clock_face(gong_time)}", style: look.faint)
     ui.label(state.deal.name())
     ui.spacer()

@@ -37,6 +37,11 @@ pub fn clock_face(time: Time) -> Text {
   "{5 + minutes / 60}:{(minutes % 60).zero_pad(2)}"
 }
 
+pub fn clock_with_seconds(time: Time) -> Text {
+  seconds = time % ticks_per_minute * 60 / ticks_per_minute
+  "{clock_face(time)}:{seconds.zero_pad(2)}"
+}
+
 // Returns none on the stairs.
 pub fn Spot.room(self) -> Room? {
   claim (result is none) == (@position is 0 | 6 | 12)

@@ -2,11 +2,15 @@
 import extra/term_ui as ui
 import extra/tui { Run, Style }
 import ./app { App }
+import ./book { Pair }
 import ./clues { Luggage, Remark, Trade }
+import ./controls { hand_key, walking_keys }
+import ./deal { Deal }
 import ./entries
-import ./hotel { room_count }
+import ./hotel { clock_with_seconds, door_number, room_count }
 import ./look { run }
 import ./report { Report }
+import ./round { Visit }
 import ./shoes
 
 pub fn managers_list(state: App) {
@@ -31,6 +35,30 @@ fn section(title: Str, lines: [Text]) {
   ui.label(title, style: look.strong)
   if lines.is_empty() { ui.label("None.", style: look.good) }
   for line in lines { ui.text(line) }
+}
+
+// Wide enough for the longest walk in the hotel.
+const keys_width = 16
+
+pub fn head_porters_round(dealt: Deal) {
+  ui.label("The head porter's round for {dealt.name()}", style: look.brass)
+  ui.label("Clock    Door {"Keys".pad_end(keys_width)}Whose pair", style: look.strong)
+  ui.scroll_list("round", dealt.visits.size, line => {
+    ui.styled_text(visit_line(dealt.visits[line]), wraps: false)
+  })
+}
+
+fn visit_line(visit: Visit) -> List<Run> {
+  steps = visit.route.map(direction => "{walking_keys(direction).1}").join("")
+  [
+    run("{clock_with_seconds(visit.time)}  {door_number(visit.room)}  "),
+    run("{steps}{hand_key(visit.hand)}".pad_end(keys_width), look.strong),
+    run("leaves {whose(visit.leaves)}, takes {whose(visit.takes)}"),
+  ]
+}
+
+fn whose(pair: Pair?) -> Text {
+  pair.map(held => "{door_number(held.owner)}'s") else "nothing"
 }
 
 // The early risers come first, in the order that they get up.

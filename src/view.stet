@@ -3,20 +3,15 @@ import extra/term_ui as ui
 import extra/tui { Key, Run }
 import ./app { App }
 import ./book { guests_per_page }
+import ./controls { hand_key, walking_keys }
 import ./corridors
 import ./hotel { Direction }
 import ./look { run }
 import ./pages
+import ./whereabouts { Hand }
 
 const screen_columns = 80
 const min_rows = 24
-
-table walking_keys(direction: Direction) -> (Key, Char) {
-  :left  => (:left, 'h')
-  :right => (:right, 'l')
-  :up    => (:up, 'k')
-  :down  => (:down, 'j')
-}
 
 // This runs several times for each key, so it changes the state only inside a handler.
 pub fn show(edit state: App) {
@@ -78,11 +73,12 @@ fn current_screen(edit state: App, rows: Size) {
 
 fn key_line(keys: Str) { ui.label(keys, style: look.faint) }
 
-fn page_keys(edit state: App, opened_by: Char) {
-  for key in [Key.enter, :escape, :char(' '), :char(opened_by)] {
-    if ui.is_pressed(key) { state.screen = :corridors }
-  }
+fn is_page_closed(opened_by: Char) -> Bool {
+  [Key.enter, :escape, :char(' '), :char(opened_by)].any(key => ui.is_pressed(key))
+}
 
+fn page_keys(edit state: App, opened_by: Char) {
+  if is_page_closed(opened_by) { state.screen = :corridors }
   if ui.is_pressed(:char('q')) {
     state.screen = :corridors
     quit_or_ask(edit state)
@@ -107,8 +103,17 @@ fn quit_or_ask(edit state: App) {
 }
 
 fn ending(edit state: App) {
+  if state.is_reading_round {
+    pages.head_porters_round(state.deal)
+    key_line("↑↓ scroll  p back to the list  q quit")
+    if is_page_closed(opened_by: 'p') { state.is_reading_round = false }
+    if ui.is_pressed(:char('q')) { quit_or_ask(edit state) }
+    return
+  }
+
   pages.managers_list(state)
-  key_line("↑↓ scroll  r replay this morning  n next morning  q quit")
+  key_line("↑↓ scroll  p head porter's round  r replay this morning  n next morning  q quit")
+  if ui.is_pressed(:char('p')) { state.is_reading_round = true }
   if ui.is_pressed(:char('r')) { state = App.new(state.deal.seed, state.deal.shift) }
   if ui.is_pressed(:char('n')) { state = App.new(state.deal.seed +% 1, state.deal.shift) }
   if ui.is_pressed(:char('q')) { quit_or_ask(edit state) }
@@ -180,8 +185,10 @@ fn play(edit state: App, rows: Size) {
     if ui.is_pressed(arrow) or ui.is_pressed(:char(letter)) { state.walk(direction) }
   }
 
-  if ui.is_pressed(:char('z')) { state.use_hand(:left) }
-  if ui.is_pressed(:char('x')) { state.use_hand(:right) }
+  for hand in Hand.all {
+    if ui.is_pressed(:char(hand_key(hand))) { state.use_hand(hand) }
+  }
+
   if ui.is_pressed(:tab) { state.examine_next() }
   for line in 0..guests_per_page {
     if ui.is_pressed(:char(Char('1' + u8(line)))) { state.chalk(line) }

@@ -836,7 +836,7 @@ test "the question about the gong can't be answered while a small terminal hides
 
 test "on a small terminal, q quits at once before the first move and after the gong" {
   var game = Game.new(7)
-  _ = game.press(each("", "g", "c", "gy", "lgy"))
+  _ = game.press(each("", "g", "c", "gy", "lgy", "gyp"))
   _ = game.resize(small)
   _ = game.press("q")
   expect game.session.has_quit()
@@ -901,7 +901,7 @@ test "at any size, only y to a question that's shown gives up a morning" (presse
 
 test "every screen takes q and the answers by the same rules, at every size" {
   var game = Game.new()
-  _ = game.press(each("", "l") + each("", "b", "c", "?", "g", "q", "gy"))
+  _ = game.press(each("", "l") + each("", "b", "c", "?", "g", "q", "gy", "gyp"))
   if game.session.has_quit() { return }
 
   game.check_press(each(Window.all), each(Press.quit, :yes, :no, :escape))
@@ -1000,8 +1000,14 @@ test "s works, and is mentioned, on the instructions and in the corridors before
 
 test "s does nothing on any other screen, or on a small terminal" {
   var game = Game.new(7)
-  (keys, size) =
-    each(("b", (80, 24)), ("c", (80, 24)), ("g", (80, 24)), ("gy", (80, 24)), ("", small))
+  (keys, size) = each(
+    ("b", (80, 24)),
+    ("c", (80, 24)),
+    ("g", (80, 24)),
+    ("gy", (80, 24)),
+    ("gyp", (80, 24)),
+    ("", small),
+  )
   _ = game.press(keys)
   screen = game.resize(size)
   expect game.press("s") == screen and game.state.deal.shift is :usual
@@ -1020,4 +1026,88 @@ test "a shift and a number give the same morning, by s, r or n" (
   var game = Game.new(first_seed, first_shift)
   _ = game.press(keys)
   expect game.state == App.new(seed, shift)
+}
+
+// Opens the round from the list, scrolls through it a row at a time, and goes back. Returns the
+// words of each line.
+fn Game.copy_round(edit self) -> List<List<Text>> {
+  var rows = scrolling_rows(@press("p")).last_items(21).map(row => "{row}")
+  loop {
+    shown = scrolling_rows(@press("\x1b[B")).last_items(21).map(row => "{row}")
+    if shown == rows.last_items(21) { break }
+    rows.push(shown[20])
+  }
+
+  _ = @press("p")
+  rows.map(row => row.words().map(word => "{word}"))
+}
+
+fn owner_words(pair: Pair?) -> Text {
+  if pair is some(found) { "{door_number(found.owner)}'s" } else { "nothing" }
+}
+
+// Presses each line's keys, and checks all that the line says against what happens.
+fn Game.follow(edit self, round: [List<Text>]) {
+  for line in round {
+    [clock, door, keys, "leaves", left, "takes", taken] = line else panic("can't read {line}")
+    (steps, hand) = (keys[..keys.size - 1], keys[keys.size - 1..])
+    expect steps.trim_chars(ascii_set("hjkl")).is_empty() and hand is "z" | "x"
+
+    _ = @press(steps)
+    mat = Place.mat(@state.today.porter.room() else panic("he's on the stairs"))
+    expect owner_words(@state.today.pairs.pair_at(mat)) == taken
+    held = @state.today.pairs.pair_at(:hand(if hand == "z" { :left } else { :right }))
+    expect "{owner_words(held)}," == left
+
+    screen = @press(hand)
+    expect screen.starts_with("{clock} ") and screen.contains("({door}) ─")
+  }
+}
+
+fn check_round(seed: u32, shift: Shift) {
+  var game = Game.new(seed, shift)
+  _ = game.press("gy")
+  round = game.copy_round()
+  _ = game.press("r")
+  game.follow(round)
+  screen = game.press("gy")
+  expect screen.contains("40 of 40 guests left in their own shoes. 0 swaps, 0 complaints.")
+  expect game.copy_round() == round
+}
+
+test "on each shift, the keys of the round for morning 7 are spotless" {
+  check_round(7, each(Shift.all))
+}
+
+test "so are the keys of the round for a morning that had to be dealt differently" {
+  seed = List
+    .filled_by(200, number => u32(number))
+    .first_where(number => Deal.new(number, :rush).start != Morning.new(number, :rush))
+  check_round(seed else panic("none was dealt differently"), :rush)
+}
+
+test "so are the keys of the round for any morning" (seed: u32, shift: Shift) {
+  set_time_limit(120s)
+  check_round(seed, shift)
+}
+
+test "p does nothing before the gong" {
+  var game = Game.new(7)
+  screen = game.press(each("", "l", "?", "b", "c", "g", "lq"))
+  before = game.state
+  expect game.press("p") == screen and game.state == before
+}
+
+test "p opens the round after the gong, four keys go back to the same list, and q quits" {
+  var game = Game.new(7)
+  list = game.press(each("gy", ".".repeat(120)))
+  expect list.contains("p head porter's round") and list.lines()[23].contains("q quit")
+
+  round = game.press("p")
+  expect round.starts_with("The head porter's round for usual morning 7")
+  expect round.lines()[23].trim_end() == "↑↓ scroll  p back to the list  q quit"
+  expect game.press("rnslz.") == round
+  expect game.press(each("p", "\r", "\x1b", " ")) == list and not game.session.has_quit()
+  _ = game.press("pq")
+  expect game.session.has_quit()
 }

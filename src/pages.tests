@@ -1,0 +1,21 @@
+test "a line of the round gives the clock, the door, the keys and the pairs" {
+  visit = Visit {
+    route: [:right],
+    hand: :left,
+    room: 5,
+    time: 2,
+    leaves: none,
+    takes: Pair { owner: 20 },
+  }
+
+  expect visit_line(visit).map(piece => piece.text).join("")
+    == "5:00:30  106  lz              leaves nothing, takes 301's"
+}
+
+test "the keys for the longest walk leave a space after them" {
+  for from in 0..room_count {
+    for to in 0..room_count {
+      expect hotel.door_spot(from).route_to(to).size + 1 < keys_width
+    }
+  }
+}
