@@ -1,6 +1,7 @@
 // Deals only mornings that can be won.
 import random
 import ./head_porter
+import ./hotel { Time }
 import ./morning { Morning }
 import ./round { Visit }
 import ./shifts { Shift }
@@ -27,6 +28,10 @@ pub fn Deal.new(seed: u32, shift: Shift) -> Deal uses nothing {
 
     start = Morning.new(spare_seeds.next(), shift)
   }
+}
+
+pub fn Deal.time_to_beat(self) -> Time {
+  @visits.last()?.time else panic("a muddled morning was won without moving a pair")
 }
 
 pub fn Deal.name(self) -> Text { "{@shift.name} morning {@seed}" }

@@ -15,6 +15,8 @@ pub type Morning {
   pub readonly porter: Spot = foot_of_main_stairs,
   pub readonly now: Time = 0,
   pub readonly peeks: List<Peek> = [],
+  // When the last use of a hand that moved a pair ended.
+  pub readonly done_at: Time = 0,
 }
   // Nobody is wearing a pair of the wrong size or style.
   claim every owner in 0..room_count {
@@ -58,6 +60,8 @@ pub type Morning {
   claim every method {
     (old @peeks).is_prefix_of(@peeks) and @book == old @book and @now >= old @now
   }
+  // Walking and waiting don't change when he was done.
+  claim every method except [use_hand] { @done_at == old @done_at }
   // Nothing happens after the gong.
   claim every pub method {
     if old @now == gong_time { self == old self }
@@ -172,7 +176,9 @@ pub fn Morning.use_hand(edit self, hand: Hand) {
   claim if old @now < gong_time
       and @porter.room() is some(room)
       and ((old @pairs).places.has(:hand(hand)) or (old @pairs).places.has(:mat(room))) {
-    @now == old @now + 1 and @follows_from(traded((old @pairs).places, hand, room), old @now)
+    @now == old @now + 1
+      and @done_at == @now
+      and @follows_from(traded((old @pairs).places, hand, room), old @now)
   } else {
     self == old self
   }
@@ -184,6 +190,7 @@ pub fn Morning.use_hand(edit self, hand: Hand) {
 
   @pairs.exchange(:hand(hand), :mat(room))
   @wait(1)
+  @done_at = @now
 }
 
 spec fn traded(places: [Place], hand: Hand, room: Room) -> [Place] {

@@ -93,3 +93,19 @@ test "every third early riser usually starts with a plausible pair" {
 
   expect tempted >= 75
 }
+
+test "he's done when his last use of a hand that moved a pair ends" {
+  var today = Morning.new(1)
+  today.walk(:right)
+  today.use_hand(:left)
+  expect today.done_at == 2
+
+  // An empty hand at an empty mat moves nothing, and nor does a full one on the stairs.
+  today.wait(4)
+  today.use_hand(:right)
+  today.walk(:left)
+  today.use_hand(:left)
+  today.wait(gong_time)
+  today.use_hand(:left)
+  expect today.done_at == 2
+}

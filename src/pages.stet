@@ -20,6 +20,7 @@ pub fn managers_list(state: App) {
       "{outcome.in_own_shoes} of {room_count} guests left in their own shoes. {outcome.tally()}."
     )
     ui.label("\"{outcome.verdict()}\"", style: look.brass)
+    ui.label(outcome.race_line(state.today.done_at, state.deal.time_to_beat()))
     ui.scroll("list", () => {
       section("Swaps", outcome.swaps.map(listed => listed.line(state.today.book)))
       section(

@@ -1,6 +1,6 @@
 // The manager's list of swaps and complaints.
 import ./book { Book, Pair }
-import ./hotel { Room, clock_face, door_number, gong_time, room_count }
+import ./hotel { Room, Time, clock_face, clock_with_seconds, door_number, gong_time, room_count }
 import ./morning { Morning }
 import ./peek { Peek, Reaction }
 
@@ -89,6 +89,22 @@ table verdict_on(wronged_guests: Int, complaints: Int) -> Str {
   5..=15  | _ => "The postage on all this will come out of your wages."
   16..=30 | _ => "I have seen the breakfast room. You are on pots from now on."
   _       | _ => "Leave your cap at the desk. If it is your cap."
+}
+
+// How the player's time compares with the head porter's, if the morning was spotless.
+pub fn Report.race_line(self, done_at: Time, time_to_beat: Time) -> Text {
+  if not @is_spotless() { return "Press p to see how it could have been done." }
+
+  standing = if done_at < time_to_beat {
+    "quicker"
+  } else if done_at > time_to_beat {
+    "slower"
+  } else {
+    "level"
+  }
+
+  (yours, his) = (clock_with_seconds(done_at), clock_with_seconds(time_to_beat))
+  "You were done at {yours}, and the head porter at {his}. You were {standing}."
 }
 
 pub fn guest_label(guest_book: Book, room: Room) -> Text {

@@ -144,3 +144,14 @@ test "one swap or one complaint is enough to spoil a morning" {
     complaints: [Peek { time: 60, room: 0, reaction: :rings_desk }],
   }.is_spotless()
 }
+
+test "times are compared to the second, and only after a spotless morning" {
+  clean = Report { in_own_shoes: 40, swaps: [], complaints: [] }
+  (done_at, clock, standing) =
+    each((340, "6:25:00", "quicker"), (341, "6:25:15", "level"), (342, "6:25:30", "slower"))
+  expect clean.race_line(done_at, 341)
+    == "You were done at {clock}, and the head porter at 6:25:15. You were {standing}."
+
+  rung = Report { ..clean, complaints: [Peek { time: 60, room: 0, reaction: :rings_desk }] }
+  expect rung.race_line(done_at, 341) == "Press p to see how it could have been done."
+}

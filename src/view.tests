@@ -1072,6 +1072,8 @@ fn check_round(seed: u32, shift: Shift) {
   game.follow(round)
   screen = game.press("gy")
   expect screen.contains("40 of 40 guests left in their own shoes. 0 swaps, 0 complaints.")
+  done = round[round.size - 1][0]
+  expect screen.contains("You were done at {done}, and the head porter at {done}. You were level.")
   expect game.copy_round() == round
 }
 
@@ -1110,4 +1112,38 @@ test "p opens the round after the gong, four keys go back to the same list, and 
   expect game.press(each("p", "\r", "\x1b", " ")) == list and not game.session.has_quit()
   _ = game.press("pq")
   expect game.session.has_quit()
+}
+
+test "a porter who makes one more trade after the head porter's last is slower" {
+  var game = Game.new(7, :quiet)
+  _ = game.press("gy")
+  round = game.copy_round()
+  _ = game.press("r")
+  game.follow(round)
+
+  his = game.state.today.now
+  expect game.press("zz..hlgy").contains(
+    "done at {hotel.clock_with_seconds(his + 2)}, and the head porter at {hotel.clock_with_seconds(his)}. You were slower."
+  )
+}
+
+test "the head porter can be beaten" {
+  is_beaten = List.filled_by(20, number => u32(number)).any(seed => {
+    var game = Game.new(seed)
+    for (room, hand) in balance.winning_round(seed) {
+      for direction in game.state.today.porter.route_to(room) { game.state.walk(direction) }
+      if hand is some(used) { game.state.use_hand(used) }
+    }
+
+    game.press("gy").contains("You were quicker.")
+  })
+
+  expect is_beaten
+}
+
+test "a morning that wasn't spotless gives no times, and points to p" {
+  var game = Game.new(7)
+  screen = game.press(each("gy", "lzgy"))
+  expect screen.contains("Press p to see how it could have been done.")
+  expect screen.words().all(word => word.count(":") < 2) and not screen.contains("You were")
 }
