@@ -11,26 +11,40 @@ import ./round { Visit }
 import ./whereabouts { Hand }
 
 // How long it takes from each spot to each door.
-const walking_ticks: List<List<Size>> = List.filled_by(floor_count * corridor_length, at => {
-  spot = Spot { floor: at / corridor_length, position: at % corridor_length }
-  List.filled_by(room_count, room => spot.route_to(room).sum(direction => direction.ticks))
-})
+const walking_ticks = measure_walks()
+
+fn measure_walks() -> [[[u8; room_count]; corridor_length]; floor_count] {
+  var ticks = [[[u8(0); room_count]; corridor_length]; floor_count]
+  for floor in 0..floor_count {
+    for position in 0..corridor_length {
+      for room in 0..room_count {
+        route = Spot { floor, position }.route_to(room)
+        ticks[floor][position][room] =
+          u8.of(route.sum(direction => direction.ticks)) else panic("a walk takes over an hour")
+      }
+    }
+  }
+
+  ticks
+}
 
 // A guest needs some pair on their mat when they first look out, and their own once they're
 // dressed.
 data Need { room: Room, any_pair_by: Time, own_pair_by: Time }
 
+type Needs = List<Need> where it.size == room_count
+
 // The morning as he imagines it, with no guests, and a clock that can run past the gong.
 type Sketch {
-  mats: List<Pair?>,
+  mats: [Pair?; room_count],
   hands: [Pair?; 2] = [none, none],
   porter: Spot,
-  now: Int = 0,
+  now: Size = 0,
   // The ticks by which guests' needs have been met late, added up.
-  lateness: Int = 0,
+  lateness: Size = 0,
 }
 
-fn needs(guest_book: Book) -> List<Need> {
+fn needs(guest_book: Book) -> Needs {
   var found = List<Need>()
   for room in 0..room_count {
     guest = guest_book.guests[room]
@@ -45,11 +59,19 @@ fn needs(guest_book: Book) -> List<Need> {
 fn Sketch.is_home(self, room: Room) -> Bool { @mats[room] == Pair { owner: room } }
 
 fn Sketch.visit(edit self, need: Need, hand: Hand) {
-  @now += Int(walking_ticks[@porter.floor * corridor_length + @porter.position][need.room]) + 1
+  @now = add_ticks(@now, walking_ticks[@porter.floor][@porter.position][need.room] + Size(1))
   @porter = door_spot(need.room)
-  if @mats[need.room] is none { @lateness += max(@now - need.any_pair_by, 0) }
+  if @mats[need.room] is none { @note_deadline(need.any_pair_by) }
   swap(edit @hands[Int(hand)], edit @mats[need.room])
-  if @is_home(need.room) { @lateness += max(@now - need.own_pair_by, 0) }
+  if @is_home(need.room) { @note_deadline(need.own_pair_by) }
+}
+
+fn Sketch.note_deadline(edit self, deadline: Time) {
+  if @now > deadline { @lateness = add_ticks(@lateness, @now - deadline) }
+}
+
+fn add_ticks(total: Size, more: Size) -> Size {
+  Size.of(total + more) else panic("a round of forty doors took an age")
 }
 
 fn Sketch.hand_with(self, pair: Pair?) -> Hand? {
@@ -57,32 +79,27 @@ fn Sketch.hand_with(self, pair: Pair?) -> Hand? {
 }
 
 // Takes home what he holds, and whatever he picks up by doing so.
-fn Sketch.empty_hands(edit self, by_room: [Need]) {
+fn Sketch.empty_hands(edit self, by_room: Needs) {
   for hand in Hand.all {
     while @hands[Int(hand)] is some(pair) { @visit(by_room[pair.owner], hand) }
   }
 }
 
-// How late he'd be, and when he'd be done, if he took the rest home in this order. Once the early
-// risers have theirs, he saves steps by delivering each pair that comes to hand.
-fn outlook(take sketch: Sketch, by_room: [Need], by_urgency: [Need]) -> (Int, Int) {
+// Takes the rest home in the order that they're needed. Once the early risers have theirs, he saves
+// steps by delivering each pair that comes to hand.
+fn Sketch.finish(edit self, by_room: Needs, by_urgency: [Need]) {
   for need in by_urgency {
-    if need.own_pair_by == gong_time { sketch.empty_hands(by_room) }
-    if sketch.is_home(need.room) { continue }
+    if need.own_pair_by == gong_time { @empty_hands(by_room) }
+    if @is_home(need.room) { continue }
 
     own = Pair { owner: need.room }
-    if sketch.mats.find(own) is some(mat) {
-      sketch.visit(by_room[mat], sketch.hand_with(none) else :left)
-    }
-
-    sketch.visit(need, sketch.hand_with(own) else panic("a pair is on no mat and in no hand"))
+    if @mats.find(own) is some(mat) { @visit(by_room[mat], @hand_with(none) else :left) }
+    @visit(need, @hand_with(own) else panic("a pair is on no mat and in no hand"))
   }
-
-  (sketch.lateness, sketch.now)
 }
 
 // The uses of a hand that would move a pair, apart from one that's home.
-fn Sketch.choices(self, by_room: [Need]) -> List<(Need, Hand)> {
+fn Sketch.choices(self, by_room: Needs) -> List<(Need, Hand)> {
   var found = List<(Need, Hand)>()
   for need in by_room {
     for hand in Hand.all {
@@ -99,17 +116,16 @@ fn Sketch.choices(self, by_room: [Need]) -> List<(Need, Hand)> {
 pub fn propose(start: Morning) -> List<Visit>? {
   by_room = needs(start.book)
   by_urgency = by_room.sorted_by(need => need.own_pair_by)
-  var sketch = Sketch {
-    mats: by_room.map(need => start.pairs.pair_at(:mat(need.room))),
-    porter: start.porter,
-  }
+  var sketch = Sketch { mats: [none; room_count], porter: start.porter }
+  for room in 0..room_count { sketch.mats[room] = start.pairs.pair_at(:mat(room)) }
 
   var visits = List<Visit>()
   loop {
     (need, hand) = sketch.choices(by_room).min_by(((need, hand)) => {
       var after = copy sketch
       after.visit(need, hand)
-      outlook(after, by_room, by_urgency)
+      after.finish(by_room, by_urgency)
+      (after.lateness, after.now)
     }) else return visits
 
     route = sketch.porter.route_to(need.room)
