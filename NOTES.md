@@ -47,6 +47,7 @@ These hold on every shift.
 - The head porter starts where I do, with my hands and my timing. He knows every owner, and needn't be the quickest possible.
 - If he finds no spotless round, the morning is dealt differently before I see it, with the same times and trains. Usual mornings 0 to 99 never are. Dealing takes under a second.
 - `p` opens his round from the manager's list, and does nothing before the gong. The round is the same however I played. `p`, Enter, Escape or Space closes it.
-- The round has a line for each use of a hand: the clock afterward, the door, the keys since the line before, and whose pair he leaves and takes. Any wait but the last, for the gong, would need a line too.
+- The round has a line for each use of a hand: the clock afterward, the door, the keys since the line before, and whose pair he leaves and takes. He never waits before he's done, so no line is a wait.
+- Every pair is home before the gong in his round, so the clock can be seen after each line.
 - A porter is done when his last use of a hand that moved a pair ends. After a spotless morning, the list gives my time and his, and says whether I was quicker, slower or level. After any other it gives neither, and points to `p`.
 - Nothing is saved. "Next morning" is the next number, and `r` and `n` keep the shift.

@@ -33,6 +33,18 @@ fn main() {
   wait_for(terminal, edit screen, "5:00:15")
   terminal.add("gy".bytes)
   wait_for(terminal, edit screen, "0 of 40 guests left in their own shoes")
+  terminal.add("p".bytes)
+  wait_for(terminal, edit screen, "The head porter's round for usual morning")
+  terminal.add(" r".bytes)
+  wait_for(terminal, edit screen, "s next shift")
+
+  for shift in ["rush", "quiet", "usual"] {
+    began = Clock.monotonic()
+    terminal.add("s".bytes)
+    wait_for(terminal, edit screen, "{shift} morning")
+    if Clock.monotonic() - began >= 1s { panic("dealing a {shift} morning took a second") }
+  }
+
   terminal.add("q".bytes)
 
   // Read to the end, since it can't end while the terminal's buffer is full.
