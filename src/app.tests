@@ -180,9 +180,28 @@ fn Morning.as_text(self) -> Text {
   "{guests} {@pairs.places}"
 }
 
+fn digest(numbers: [u32], shift: Shift) -> Text {
+  mornings = numbers.map(number => App.new(number, shift).today.as_text())
+  codec.hex(sha256.sha256(mornings.join("\n")))
+}
+
 // The digest was taken before there were shifts.
 test "usual mornings 0 to 99 are as they always were" {
-  mornings = List.filled_by(100, number => App.new(u32(number)).today.as_text())
-  expect codec.hex(sha256.sha256(mornings.join("\n")))
+  expect digest(List.filled_by(100, number => u32(number)), :usual)
     == "a75bd78a369c80fa2ff01d876c9ff3799d77e7f26f9fb945b3054e7e463363fa"
+}
+
+// The next two were taken while every guest still left a remark.
+test "so are quiet mornings 0 to 99" {
+  expect digest(List.filled_by(100, number => u32(number)), :quiet)
+    == "b9b4c4a5910ac6e2f8489f7d5ad8cb052a79d1cd68192fb893eabbd3cc3d2680"
+}
+
+test "so are the rush mornings below 100 on which no two guests with trains differed only in mud" {
+  numbers: List<u32> = [
+    1, 2, 8, 13, 18, 19, 24, 26, 29, 30, 32, 36, 39, 41, 43, 45, 48, 50,
+    51, 52, 58, 60, 61, 62, 66, 67, 68, 76, 78, 79, 81, 89, 90, 93, 95, 99,
+  ]
+  expect digest(numbers, :rush)
+    == "d2d7c0c424c96d4e45a6f7947e574419e310314bb91457e58eb0145b0cfc110f"
 }
