@@ -25,8 +25,16 @@ pub data Pair { owner: Room }
 
 pub data EarlyCall { time: Time, has_train: Bool }
 
-// A guest with no early call sleeps until the breakfast gong.
-pub data Guest { name: Text, clues: Clues, call: EarlyCall? }
+// A guest with no early call sleeps until the breakfast gong. Without `has_remark`, the remark
+// among their clues still gives their shoes its mud, but was never written in the book.
+pub data Guest { name: Text, clues: Clues, call: EarlyCall?, has_remark: Bool }
+
+// Whether these shoes agree with all the guest's clues but the remark.
+fn Guest.fits_but_for_mud(self, shoes: Shoes) -> Bool {
+  @clues.size == shoes.size
+    and @clues.luggage.style == shoes.style
+    and @clues.trade.wear == shoes.wear
+}
 
 pub type Book { pub readonly guests: List<Guest> }
   claim @guests.size == room_count
@@ -137,10 +145,12 @@ pub fn Book.new(shift: Shift, edit rng: Rng) -> Book {
     }
 
     dealt = decks[size_ranks[room] / guests_per_page].deal(guests, edit rng)
+    call = early_call(shift, rising_ranks[room])
     guests.push(Guest {
       name: names[name_ranks[room]],
       clues: dealt,
-      call: early_call(shift, rising_ranks[room]),
+      call,
+      has_remark: shift.has_time_to_write(call is some(early) and early.has_train),
     })
   }
 
@@ -152,6 +162,19 @@ pub fn Book.shoes(self, pair: Pair) -> Shoes {
   claim every room, guest in @guests { (guest.clues.shoes() == result) == (room == pair.owner) }
 
   @guests[pair.owner].clues.shoes()
+}
+
+// A guest with no remark can be told from one who has a remark, since that rules its writer in or
+// out. But nothing tells apart two guests with none, if their shoes differ only in mud.
+pub fn Book.needs_a_guess(self) -> Bool {
+  for room, guest in @guests {
+    if guest.has_remark { continue }
+    for other in @guests[..room] {
+      if not other.has_remark and other.fits_but_for_mud(guest.clues.shoes()) { return true }
+    }
+  }
+
+  false
 }
 
 // Whether the guest in this room would take this pair for their own.

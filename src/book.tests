@@ -58,3 +58,26 @@ test "each shift has its own times and trains" (seed: u32) {
     == "5:10 5:14* 5:18 5:22* 5:26 5:30* 5:34 5:38* 5:42 5:46* 5:50 5:54* "
       + "5:58 6:02* 6:06 6:10* 6:14 6:18* 6:22 6:26* 6:30 6:34* 6:38 6:42*"
 }
+
+test "on the rush shift the twelve with trains have no remark, and everyone else has one" (
+  seed: u32,
+  shift: Shift,
+) {
+  guests = book_for(seed, shift).guests
+  without = guests.filter(guest => not guest.has_remark)
+  expect without.size == if shift is :rush { 12 } else { 0 }
+  expect without.all(guest => guest.call is some(call) and call.has_train)
+}
+
+test "a guess is needed between two guests with no remark, and not if one of them has one" {
+  // Room 310 has no remark, and 208 has. Both wear size 11 slippers, scuffed by kneeling.
+  expect book_for(1, :rush).differ_only_in_mud(29, 17) and not book_for(1, :rush).needs_a_guess()
+
+  // Rooms 301 and 409 both have trains, and size 7 slippers that are scuffed by kneeling.
+  expect book_for(7, :rush).differ_only_in_mud(20, 38) and book_for(7, :rush).needs_a_guess()
+}
+
+fn Book.differ_only_in_mud(self, one: Room, other: Room) -> Bool {
+  (ours, theirs) = (@shoes(Pair { owner: one }), @shoes(Pair { owner: other }))
+  ours != theirs and Shoes { ..ours, mud: theirs.mud } == theirs
+}

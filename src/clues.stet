@@ -51,7 +51,7 @@ pub table Trade | words: Str    | wear: Wear {
   zookeeper     | "zookeeper"   | :teeth
 }
 
-// What a guest wrote in the book about yesterday.
+// What a guest has to say about yesterday.
 pub table Remark | words: Str                 | mud: Mud {
   dunes          | "Lost my hat in the dunes" | :sand
   shells         | "Found a lovely seashell"  | :sand

@@ -1,4 +1,4 @@
-// Deals only mornings that can be won.
+// Deals only mornings that can be won, and without guessing.
 import random
 import ./head_porter
 import ./hotel { Time }
@@ -22,7 +22,9 @@ pub fn Deal.new(seed: u32, shift: Shift) -> Deal uses nothing {
 
   var start = Morning.new(seed, shift), spare_seeds = random.new(seed)
   loop {
-    if head_porter.propose(start) is some(visits) and round.wins(visits, start) {
+    if not start.book.needs_a_guess()
+        and head_porter.propose(start) is some(visits)
+        and round.wins(visits, start) {
       return Deal { seed, shift, start, visits }
     }
 

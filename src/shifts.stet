@@ -1,4 +1,4 @@
-// How busy a morning is. Shifts differ only in who rises early.
+// How busy a morning is. Shifts differ only in who rises early and who leaves a remark.
 
 pub type Shift = quiet | usual | rush
 
@@ -24,3 +24,5 @@ pub fn Shift.call_minute(self, rank: Size) -> Int? {
 }
 
 pub fn Shift.has_train(self, rank: Size) -> Bool { self is not :quiet and rank % 2 == 1 }
+
+pub fn Shift.has_time_to_write(self, has_train: Bool) -> Bool { not (self is :rush and has_train) }

@@ -553,7 +553,7 @@ fn expected_place_line(state: App, title: Str, place: Place) -> Text {
 
 fn expected_entry(state: App, room: Room) -> Text {
   today = state.today
-  Guest { name, clues, call } = today.book.guests[room]
+  Guest { name, clues, call, .. } = today.book.guests[room]
   up: Text = if has_left(today, room) {
     " gone"
   } else if call is some(first) and next_early_peek(today, room) is some(next) {
@@ -1082,9 +1082,12 @@ test "on each shift, the keys of the round for morning 7 are spotless" {
 }
 
 test "so are the keys of the round for a morning that had to be dealt differently" {
-  seed = List
-    .filled_by(200, number => u32(number))
-    .first_where(number => Deal.new(number, :rush).start != Morning.new(number, :rush))
+  needs_a_guess = each(false, true)
+  seed = List.filled_by(200, number => u32(number)).first_where(number => {
+    first = Morning.new(number, :rush)
+    first.book.needs_a_guess() == needs_a_guess and Deal.new(number, :rush).start != first
+  })
+
   check_round(seed else panic("none was dealt differently"), :rush)
 }
 
