@@ -25,7 +25,11 @@ pub fn entry(state: App, room: Room) -> List<Run> {
     run(rising(state.today, room).pad_end(6), Style { ..ink, color: :yellow }),
     run(guest.clues.luggage.words.pad_end(15), ink),
     run(guest.clues.trade.words.pad_end(12), Style { ..ink, color: look.wear_color }),
-    run(guest.clues.remark.words, Style { ..ink, color: look.mud_color, italic: true }),
+    if guest.has_remark {
+      run(guest.clues.remark.words, Style { ..ink, color: look.mud_color, italic: true })
+    } else {
+      run("(no time to write)", look.faint)
+    },
   ]
 }
 

@@ -56,18 +56,26 @@ fn Game.go(edit self, room: Room) -> Text {
   @press(@state.today.porter.route_to(room).map(step => "{walking_keys(step).1}").join(""))
 }
 
+const no_remark = "(no time to write)"
+
 // Reads the screen as a player would. Returns the book's lines that fit the pair being looked at.
+// One with no remark counts only if all those with a remark are ruled out.
 fn matching_entries(screen: Str) -> List<Str> {
   pair = screen.lines().first_where(line => line.starts_with("▶")) else panic("no pair is examined")
-  screen.lines().filter(line => {
+  candidates = screen.lines().filter(line => {
     Luggage.all.any(
       luggage => line.contains(" {luggage.words} ") and pair.contains(luggage.style.words)
     )
       and Trade.all.any(
         trade => line.contains(" {trade.words} ") and pair.contains(trade.wear.words)
       )
-      and Remark.all.any(remark => line.contains(remark.words) and pair.contains(remark.mud.words))
   })
+
+  by_remark = candidates.filter(line => {
+    Remark.all.any(remark => line.contains(remark.words) and pair.contains(remark.mud.words))
+  })
+
+  if by_remark.is_empty() { candidates.filter(line => line.contains(no_remark)) } else { by_remark }
 }
 
 test "on the smallest screen, each pair fits the entry of its owner and no other" (
@@ -372,15 +380,22 @@ test "every mat shows the size and style of the pair that's on it" (
   }
 }
 
+fn expected_remark(state: App, room: Room) -> Text {
+  Guest { clues, call, .. } = state.today.book.guests[room]
+  has_train = call is some(early) and early.has_train
+  if state.deal.shift is :rush and has_train { no_remark } else { clues.remark.words }
+}
+
 test "the whole book gives each guest their own size and clues" (seed: u32, shift: Shift) {
   set_time_limit(120s)
   var game = Game.new(seed, shift, size: (80, 50))
   lines = game.press("b").lines().map(line => line.words().list().join(" "))
   for room in 0..room_count {
     Guest { name, clues, .. } = game.state.today.book.guests[room]
+    remark = expected_remark(game.state, room)
     expect lines.any(line => {
       line.starts_with("{clues.size} {door_number(room)} {name} ")
-        and line.contains("{clues.luggage.words} {clues.trade.words} {clues.remark.words}")
+        and line.ends_with("{clues.luggage.words} {clues.trade.words} {remark}")
     })
   }
 }
@@ -563,7 +578,8 @@ fn expected_entry(state: App, room: Room) -> Text {
   }
 
   tick = if state.is_ticked(room) { "✓" } else { "" }
-  "{door_number(room)}{tick} {name}{up} {clues.luggage.words} {clues.trade.words} {clues.remark.words}"
+  remark = expected_remark(state, room)
+  "{door_number(room)}{tick} {name}{up} {clues.luggage.words} {clues.trade.words} {remark}"
 }
 
 fn check_reach(state: App, screen: Str) {
@@ -694,6 +710,10 @@ test "the key has every clue once, whole, under what the game takes it to mean, 
   expect key.size == expected.size and Set.of(key) == Set.of(expected)
 }
 
+fn clues_on(line: Str, meanings: [Meaning]) -> Size {
+  meanings.count(meaning => "{line} ".contains(" {meaning.clue} "))
+}
+
 test "a player who knows only what the screens say can name any pair's owner" (
   seed: u32,
   shift: Shift,
@@ -704,9 +724,11 @@ test "a player who knows only what the screens say can name any pair's owner" (
   screen = game.go(room)
   seen = screen.lines().first_where(line => line.starts_with("▶")) else panic("no pair is examined")
   telling = game.read_key().filter(meaning => seen.contains(meaning.stands_for))
-  fitting = screen.lines().filter(line => {
-    telling.count(meaning => "{line} ".contains(" {meaning.clue} ")) == 3
-  })
+  var fitting = screen.lines().filter(line => clues_on(line, telling) == 3)
+  if fitting.is_empty() {
+    fitting =
+      screen.lines().filter(line => line.contains(no_remark) and clues_on(line, telling) == 2)
+  }
 
   pair = game.state.today.pairs.pair_at(:mat(room)) else panic("a mat starts empty")
   expect fitting.map(line => line[3..6].to_int()) == [door_number(pair.owner)]
@@ -1149,4 +1171,113 @@ test "a morning that wasn't spotless gives no times, and points to p" {
   screen = game.press(each("gy", "lzgy"))
   expect screen.contains("Press p to see how it could have been done.")
   expect screen.words().all(word => word.count(":") < 2) and not screen.contains("You were")
+}
+
+// Opens the whole book, scrolls to its end, and closes it. Returns its forty lines, with their
+// spacing evened out.
+fn Game.read_book(edit self) -> List<Text> {
+  rows = scrolling_rows(@press("b")) + scrolling_rows(@press("\x1b[F")).last_items(18)
+  _ = @press("b")
+  rows.map(row => row.words().list().join(" "))
+}
+
+test "in the book for rush morning 1, the twelve with a star had no time to write" {
+  var game = Game.new(1, :rush)
+  _ = game.press("?\r")
+  lines = game.read_book()
+  expect lines.size == 40 and lines[1] == "11 110 Mr Okafor 5:14* waltz trophy vicar {no_remark}"
+  expect lines[0].starts_with("6 305 Mrs Nettle 5:10 ")
+    and lines[0].ends_with("Fought with a deckchair")
+  expect lines[2].starts_with("10 409 Mrs Ibsen 5:18 ")
+    and lines[2].ends_with("Admired a prize pig")
+  expect lines.count(line => line.ends_with(no_remark)) == 12
+  expect lines.all(line => line.ends_with(no_remark) == line.contains("*"))
+}
+
+test "the open page has the same gaps, and a guest with no remark can be chalked" {
+  var game = Game.new(1, :rush)
+  screen = game.press("l")
+  pair = "▶ On the mat ▞▞ size 11 dancing shoes, scorched by sparks, river slime"
+  expect screen.contains("(106)") and shows_pair(screen, pair)
+
+  page = lines_under(screen, "Guest book: everyone with size 11 shoe trees", 5)
+  expected: List<(Str, Str)> = [
+    ("1 110", no_remark),
+    ("2 203", "Missed a stepping stone"),
+    ("3 208", "Fed the ducks. Fell in"),
+    ("4 209", "The tide took my castle"),
+    ("5 310", no_remark),
+  ]
+  for line, (start, remark) in expected {
+    expect page[line].starts_with(start) and page[line].ends_with(remark)
+  }
+
+  expect shows_pair(game.press("1"), pair, chalk: "110")
+}
+
+test "an early riser with no train keeps their remark once they have a star" {
+  var game = Game.new(1, :rush)
+  _ = game.press(".".repeat(15))
+  lines = game.read_book()
+  expect lines[0].contains("305 Mrs Nettle 5:20* ")
+    and lines[0].ends_with("Fought with a deckchair")
+  expect lines[1].contains("110 Mr Okafor 5:24* ") and lines[1].ends_with(no_remark)
+}
+
+test "a guest with no remark wears a plausible pair away, and still has none" {
+  var game = Game.new(1, :rush)
+  _ = game.press("lzllllz" + ".".repeat(13))
+  line = game.read_book()[1]
+  expect line.contains("110 Mr Okafor gone ") and line.ends_with(no_remark)
+  expect game.press("gy")
+    .contains("Mr Okafor (110) left in the dancing shoes of Mr Zielinski (203).")
+}
+
+test "the gaps come and go with the shift" {
+  var game = Game.new(1), rush = Game.new(1, :rush)
+  usual = game.read_book()
+  expect usual[1].contains("110 Mr Okafor 5:25* ") and usual[1].ends_with("Fought with a deckchair")
+  expect usual.count(line => has_a_remark(line)) == 40 and not usual.join("").contains(no_remark)
+
+  _ = game.press("s")
+  expect game.read_book() == rush.read_book()
+
+  expect game.press("s").contains("quiet morning 1 ")
+  expect game.read_book().count(line => has_a_remark(line)) == 40
+}
+
+fn has_a_remark(line: Str) -> Bool { Remark.all.any(remark => line.contains(remark.words)) }
+
+test "rush morning 2 has the usual key, and one gap on the page for size 7" {
+  var game = Game.new(2, :rush), usual = Game.new(2)
+  expect game.rows_of_key() == usual.rows_of_key()
+
+  page = lines_under(game.press("l"), "Guest book: everyone with size 7 shoe trees", 5)
+  gaps = page.filter(line => line.ends_with(no_remark))
+  expect gaps.size == 1 and gaps[0].starts_with("1 104 Mr Snodgrass ")
+}
+
+test "on the rush shift, a remark is only ever shown beside a guest with no train" (
+  seed: u32,
+  minutes: Minutes,
+  is_tall: Bool,
+  inputs: Inputs,
+) {
+  set_time_limit(120s)
+  var game = Game.at(seed, :rush, minutes, is_tall)
+  writers = game.state.today.book.guests.filter(guest => not (guest.call?.has_train else false))
+
+  // Then every other screen but the key, which lists all the remarks and no guests.
+  tour: List<Str> = ["b", "\x1b[F", "b?", "?q", "ng", "y", "\x1b[F", "p"]
+  for keys in inputs.map(input => input.keys) + tour {
+    for line in game.press(keys).lines() {
+      if has_a_remark(line) {
+        expect writers.any(
+          guest => line.contains(guest.name) and line.contains(guest.clues.remark.words)
+        )
+      }
+    }
+
+    if game.session.has_quit() { return }
+  }
 }
