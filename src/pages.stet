@@ -133,6 +133,9 @@ pub fn instructions(state: App) {
         "  A remark gives the mud.   Admire a pig, and you tread in farm muck.",
         style: Style { color: look.mud_color },
       )
+      if state.deal.shift is :rush {
+        ui.label("Guests with a train leave no remark, so rule out the other guests first.")
+      }
     })
 
     ui.text(

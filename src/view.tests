@@ -1281,3 +1281,21 @@ test "on the rush shift, a remark is only ever shown beside a guest with no trai
     if game.session.has_quit() { return }
   }
 }
+
+// The lines inside the instructions' frame that aren't blank.
+fn instructions_for(seed: u32, shift: Shift) -> List<Text> {
+  var game = Game.new(seed, shift)
+  screen = game.press("?")
+  expect not screen.contains("…") and screen.lines()[22].starts_with("╰")
+  expect screen.lines()[23].trim_end() == "enter to the corridors  s next shift  q quit"
+  screen.lines()[1..22].map(line => "{line.replace("│", "").trim()}").filter(line => line != "")
+}
+
+test "the instructions mention missing remarks on the rush shift alone, and lose nothing" {
+  seed: u32 = each(1, 2)
+  (usual, rush) = (instructions_for(seed, :usual), instructions_for(seed, :rush))
+  expect instructions_for(seed, :quiet) == usual and not usual.join(" ").contains("no remark")
+
+  added = "Guests with a train leave no remark, so rule out the other guests first."
+  expect rush.has(added) and rush.filter(line => line != added) == usual
+}

@@ -43,6 +43,14 @@ fn main() {
     terminal.add("s".bytes)
     wait_for(terminal, edit screen, "{shift} morning")
     if Clock.monotonic() - began >= 1s { panic("dealing a {shift} morning took a second") }
+    if shift == "rush" {
+      terminal.add("?".bytes)
+      wait_for(terminal, edit screen, "Guests with a train leave no remark")
+      terminal.add("\rb".bytes)
+      wait_for(terminal, edit screen, "(no time to write)")
+      terminal.add("b".bytes)
+      wait_for(terminal, edit screen, "s next shift")
+    }
   }
 
   terminal.add("q".bytes)
