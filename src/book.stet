@@ -38,7 +38,7 @@ fn Guest.fits_but_for_mud(self, shoes: Shoes) -> Bool {
 
 pub type Book { pub readonly guests: List<Guest> }
   claim @guests.size == room_count
-  // No two guests' clues describe the same shoes.
+  // No two guests' clues describe the same shoes, counting any remarks that weren't written.
   claim every a in 0..@guests.size {
     every b in 0..a { @guests[a].clues.shoes() != @guests[b].clues.shoes() }
   }
@@ -123,7 +123,16 @@ proof fn ranks_in_order(end: Size, size: ShoeSize) {
   if end > 0 { ranks_in_order(end - 1, size) }
 }
 
+// Every guest has a remark, but for those with a train on the rush shift, who have none.
+pub spec fn Book.has_remarks_for(self, shift: Shift) -> Bool {
+  every guest in @guests {
+    guest.has_remark != (shift is :rush and guest.call is some(call) and call.has_train)
+  }
+}
+
 pub fn Book.new(shift: Shift, edit rng: Rng) -> Book {
+  claim result.has_remarks_for(shift)
+
   var decks = List<Deck>(), guests = List<Guest>()
   for size in smallest_size..=largest_size { decks.push(Deck.new(size, edit rng)) }
 
@@ -164,10 +173,40 @@ pub fn Book.shoes(self, pair: Pair) -> Shoes {
   @guests[pair.owner].clues.shoes()
 }
 
+// Whether a reader would give these shoes to this guest, going only by what's written. They fit all
+// three clues, or else the guest has no remark, they fit the other two, and nobody fits all three.
+spec fn Book.points_to(self, guest: Guest, shoes: Shoes) -> Bool {
+  if guest.has_remark {
+    guest.clues.shoes() == shoes
+  } else {
+    Shoes { ..guest.clues.shoes(), mud: shoes.mud } == shoes
+      and not any other in @guests { other.has_remark and other.clues.shoes() == shoes }
+  }
+}
+
+// What's written leads from each pair to its owner, and to nobody else.
+pub spec fn Book.names_every_owner(self) -> Bool {
+  every owner in 0..room_count {
+    every room in 0..room_count {
+      @points_to(@guests[room], @guests[owner].clues.shoes()) == (room == owner)
+    }
+  }
+}
+
 // A guest with no remark can be told from one who has a remark, since that rules its writer in or
 // out. But nothing tells apart two guests with none, if their shoes differ only in mud.
 pub fn Book.needs_a_guess(self) -> Bool {
+  claim result == not @names_every_owner()
+
   for room, guest in @guests {
+    invariant every b in 0..room {
+      every a in 0..b {
+        @guests[a].has_remark
+          or @guests[b].has_remark
+          or not @guests[a].fits_but_for_mud(@guests[b].clues.shoes())
+      }
+    }
+
     if guest.has_remark { continue }
     for other in @guests[..room] {
       if not other.has_remark and other.fits_but_for_mud(guest.clues.shoes()) { return true }

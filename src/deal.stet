@@ -15,6 +15,7 @@ pub type Deal {
 }
   claim @start.now == 0 and @start.peeks.is_empty() and @start.pairs.is_muddled()
   claim round.wins(@visits, @start)
+  claim @start.book.has_remarks_for(@shift) and @start.book.names_every_owner()
 
 // It has no clock or other source of chance, so a shift and a seed always give the same morning.
 pub fn Deal.new(seed: u32, shift: Shift) -> Deal uses nothing {

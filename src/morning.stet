@@ -91,6 +91,7 @@ spec fn Morning.follows_from(self, left: [Place], since: Time) -> Bool {
 pub fn Morning.new(seed: i128, shift: Shift = :usual) -> Morning {
   claim result.pairs.is_muddled()
   claim result.now == 0 and result.peeks.is_empty()
+  claim result.book.has_remarks_for(shift)
 
   var rng = random.new(seed)
   guest_book = Book.new(shift, edit rng)
