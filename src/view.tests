@@ -1265,12 +1265,13 @@ test "on the rush shift, a remark is only ever shown beside a guest with no trai
 ) {
   set_time_limit(120s)
   var game = Game.at(seed, :rush, minutes, is_tall)
-  writers = game.state.today.book.guests.filter(guest => not (guest.call?.has_train else false))
 
   // Then every other screen but the key, which lists all the remarks and no guests.
   tour: List<Str> = ["b", "\x1b[F", "b?", "?q", "ng", "y", "\x1b[F", "p"]
   for keys in inputs.map(input => input.keys) + tour {
-    for line in game.press(keys).lines() {
+    screen = game.press(keys)
+    writers = game.state.today.book.guests.filter(guest => not (guest.call?.has_train else false))
+    for line in screen.lines() {
       if has_a_remark(line) {
         expect writers.any(
           guest => line.contains(guest.name) and line.contains(guest.clues.remark.words)
