@@ -1,4 +1,3 @@
-// A Session runs the view with no terminal.
 import colors { ColorSupport }
 import extra/tui
 import ./balance
@@ -9,28 +8,10 @@ import ./errands
 import ./hotel { Room, door_number, room_count }
 import ./morning { Morning }
 import ./report { Report }
+import ./screens/harness { Game, Inputs, Minutes, end_key, evenly_spaced, keys_for, screen_after }
 import ./shifts { Shift }
 import ./shoes { Mud, Shoes, Wear }
 import ./whereabouts { Place }
-
-type Game { state: App, session: ui.Session }
-
-fn Game.new(seed: u32 = 1, shift: Shift = :usual, size: (Int, Int) = (80, 24)) -> Game {
-  Game { state: App.new(seed, shift), session: ui.Session.new(size) }
-}
-
-fn Game.frame_after(edit self, keys: Str) -> tui.Frame {
-  @session.send_keys(keys, uses_alt: false)
-  @session.render((edit provider) => with ui.View = edit provider { show(edit @state) })
-}
-
-// Returns the text on the screen after these keys are typed.
-fn Game.press(edit self, keys: Str) -> Text { @frame_after(keys).text() }
-
-fn screen_after(keys: Str) -> Text {
-  var game = Game.new()
-  game.press(keys)
-}
 
 test "arrows and letters walk alike, and the clock follows" {
   screen = screen_after("kkjllh")
@@ -50,10 +31,6 @@ test "a small terminal pauses the game" {
   expect game.press("lz").contains("Enlarge") and game.state.today.now == 0
   _ = game.press("q")
   expect game.session.has_quit()
-}
-
-fn Game.go(edit self, room: Room) -> Text {
-  @press(@state.today.porter.route_to(room).map(step => "{walking_keys(step).1}").join(""))
 }
 
 const no_remark = "(no time to write)"
@@ -153,7 +130,7 @@ test "the morning ends with a list that scrolls to the last complaint" {
   screen = game.press(each("gy", ".".repeat(120)))
   expect screen.contains("0 of 40 guests left in their own shoes. 6 swaps, 84 complaints.")
   expect screen.count(" left in the ") == 6 and not screen.contains("7:00")
-  expect game.press("\x1b[F").contains("(410) complains")
+  expect game.press(end_key).contains("(410) complains")
 }
 
 test "the same morning can be played again, or the next" {
@@ -179,13 +156,12 @@ test "no keys panic, on a screen of any size" (
     if game.session.has_quit() { return }
   }
 
-  game.session.resize((columns, rows))
-  expect game.press("") succeeds
+  expect game.resize((columns, rows)) succeeds
 }
 
 test "the whole book has every guest, and reading takes no time" {
   var game = Game.new()
-  both_halves = game.press("b") + game.press("\x1b[F")
+  both_halves = game.press("b") + game.press(end_key)
   expect game.state.today.book.guests.all(guest => both_halves.contains(guest.name))
   expect not both_halves.contains("…") and game.press("b") == screen_after("")
 }
@@ -209,24 +185,6 @@ test "a whole morning can be won from the keyboard" {
   expect screen.contains("40 of 40 guests left in their own shoes. 0 swaps, 0 complaints.")
   expect screen.contains("Splendid") and screen.count("None.") == 2
 }
-
-table Input   | keys: Str {
-  left        | "h"
-  right       | "l"
-  up          | "k"
-  down        | "j"
-  left_hand   | "z"
-  right_hand  | "x"
-  minute      | "."
-  look        | "\t"
-  chalk       | "3"
-  read_book   | "bl.zb"
-  read_key    | "cl.zc"
-  read_help   | "?l.z?"
-  almost_wait | "gl.zn"
-}
-
-type Inputs = List<Input> where it.size <= 60
 
 test "the keys do to the morning just what they say" (seed: u32, shift: Shift, inputs: Inputs) {
   set_time_limit(120s)
@@ -255,9 +213,8 @@ test "the last screen has each line of the list once, in order" (
 ) {
   set_time_limit(120s)
   var game = Game.new(seed, shift)
-  _ = game.press(inputs.map(input => "{input.keys}").join("") + "gy")
-  game.session.resize((80, 220))
-  screen = game.press("")
+  _ = game.press(keys_for(inputs) + "gy")
+  screen = game.resize((80, 220))
 
   guest_book = game.state.today.book
   outcome = Report.new(game.state.today)
@@ -366,7 +323,7 @@ test "every mat shows the size and style of the pair that's on it" (
 ) {
   set_time_limit(120s)
   var game = Game.at(seed, shift, 0, is_tall)
-  screen = game.press(inputs.map(input => "{input.keys}").join(""))
+  screen = game.press(keys_for(inputs))
   today = game.state.today
   for room in 0..room_count {
     expected: Text = if today.pairs.pair_at(:mat(room)) is some(pair) {
@@ -389,7 +346,7 @@ fn expected_remark(state: App, room: Room) -> Text {
 test "the whole book gives each guest their own size and clues" (seed: u32, shift: Shift) {
   set_time_limit(120s)
   var game = Game.new(seed, shift, size: (80, 50))
-  lines = game.press("b").lines().map(line => line.words().list().join(" "))
+  lines = game.press("b").lines().map(line => evenly_spaced(line))
   for room in 0..room_count {
     Guest { name, clues, .. } = game.state.today.book.guests[room]
     remark = expected_remark(game.state, room)
@@ -427,15 +384,6 @@ test "a guest who has left can be told from a sleeper whose mat is empty, withou
   screen = screen_after("lz" + ".".repeat(60))
   expect drawn_mat(screen, 5) == drawn_mat(screen, 33)
   expect drawn_door(screen, 5) == " 106 " and drawn_door(screen, 33) == " 404-"
-}
-
-type Minutes = Int where 0 <= it < 120
-
-// A game that's this far into the morning, so that a few inputs can reach any time of it.
-fn Game.at(seed: u32, shift: Shift, minutes: Minutes, is_tall: Bool) -> Game {
-  var game = Game.new(seed, shift, size: (80, if is_tall { 30 } else { 24 }))
-  for _ in 0..minutes { game.state.wait_a_minute() }
-  game
 }
 
 fn has_left(today: Morning, room: Room) -> Bool { today.pairs.places.has(:feet(room)) }
@@ -555,7 +503,7 @@ fn lines_under(screen: Str, heading: Str, count: Size) -> List<Text> {
   lines = screen.lines()
   at = lines.find_where(line => line.starts_with("── {heading} ─"))
     else panic("{heading} isn't in {screen}")
-  lines[at + 1..at + 1 + count].map(line => line.words().list().join(" "))
+  lines[at + 1..at + 1 + count].map(line => evenly_spaced(line))
 }
 
 fn expected_place_line(state: App, title: Str, place: Place) -> Text {
@@ -646,29 +594,9 @@ test "each style has a shape of its own" {
 }
 
 test "the game says that a plumber kneels, and that feeding the ducks gives river slime" {
-  lines = screen_after("c").lines().map(line => line.words().list().join(" "))
+  lines = screen_after("c").lines().map(line => evenly_spaced(line))
   expect lines.any(line => line.starts_with("scuffed by kneeling") and line.contains("plumber"))
   expect lines.any(line => line.starts_with("river slime") and line.contains("Fed the ducks"))
-}
-
-// A screen's rows between its top line and its line of keys, without the scroll bar's column.
-fn scrolling_rows(screen: Str) -> List<Text> {
-  screen.lines()[1..23].map(line => {
-    "{line.char_list().first_items(79).map(char => "{char}").join("").trim_end()}"
-  })
-}
-
-// Opens the key, scrolls through it a row at a time, and closes it.
-fn Game.rows_of_key(edit self) -> List<Text> {
-  var rows = scrolling_rows(@press("c"))
-  loop {
-    shown = scrolling_rows(@press("\x1b[B"))
-    if shown == rows.last_items(shown.size) { break }
-    rows.push(shown[shown.size - 1])
-  }
-
-  _ = @press("c")
-  rows
 }
 
 data Meaning { clue: Text, stands_for: Text }
@@ -677,7 +605,7 @@ data Meaning { clue: Text, stands_for: Text }
 // by those on the indented rows below it.
 fn Game.read_key(edit self) -> List<Meaning> {
   var meanings = List<Meaning>(), stands_for = ""
-  for row in @rows_of_key() {
+  for row in @read_page("c") {
     (start, rest) = row.cut_text("  ")
     if not start.is_empty() { stands_for = start }
     for phrase in (rest else "").split_text("  ") {
@@ -737,7 +665,7 @@ test "a player who knows only what the screens say can name any pair's owner" (
 test "the key has 68 clues, and is the same on another morning" {
   var game = Game.new(7), other = Game.new(1)
   key = game.read_key()
-  expect key.size == 68 and game.rows_of_key() == other.rows_of_key()
+  expect key.size == 68 and game.read_page("c") == other.read_page("c")
   expect key
       .filter(meaning => meaning.stands_for == "scuffed by kneeling")
       .map(meaning => meaning.clue)
@@ -760,11 +688,11 @@ test "at any time of any morning, the key is the same, and reading it changes no
 ) {
   set_time_limit(120s)
   var game = Game.at(seed, shift, minutes, false), other = Game.new()
-  _ = game.press(inputs.map(input => "{input.keys}").join(""))
+  _ = game.press(keys_for(inputs))
   if game.state.today.is_over() { return }
 
   before = game.state
-  expect game.rows_of_key() == other.rows_of_key()
+  expect game.read_page("c") == other.read_page("c")
   expect game.state == before
 }
 
@@ -825,11 +753,6 @@ test "a pair stays chosen until a guest walks off in it" {
 
 const small = (70, 20)
 const quit_question = "Quit, and give up this morning?"
-
-fn Game.resize(edit self, size: (Int, Int)) -> Text {
-  @session.resize(size)
-  @press("")
-}
 
 test "q asks first on a small terminal, and goes on asking when it's enlarged" {
   var game = Game.new(7)
@@ -947,7 +870,7 @@ test "usual morning 7 is as it was, and says which it is" {
 
 test "on the rush shift, the book begins with 24 early risers, and the rest have no time" {
   var game = Game.new(7, :rush)
-  rows = scrolling_rows(game.press("b")) + scrolling_rows(game.press("\x1b[F")).last_items(18)
+  rows = game.read_book()
   times = rows.map(row => row.words().first_where(word => word.contains(":")).map(word => "{word}"))
   expect times.size == 40 and times[24..].all(time => time is none)
   for rank in 0..24 {
@@ -991,16 +914,12 @@ test "when many guests look out at once on the rush shift, each of them is overh
   }
 }
 
-fn start_of(seed: u32, shift: Shift) -> Text {
-  var game = Game.new(seed, shift)
-  game.press("")
-}
-
 test "s deals the same number on each shift in turn, until the clock has moved" {
   var game = Game.new(7)
   expect game.press("?s").starts_with("╭ Shoes at Every Door: rush morning 7 ")
-  expect game.press("\r") == start_of(7, :rush)
-  expect game.press("s") == start_of(7, :quiet) and game.press("s") == start_of(7, :usual)
+  expect game.press("\r") == screen_after("", 7, :rush)
+  expect game.press("s") == screen_after("", 7, :quiet)
+    and game.press("s") == screen_after("", 7, :usual)
 
   screen = game.press("l")
   expect game.press("s") == screen
@@ -1042,7 +961,7 @@ test "a shift and a number give the same morning, by s, r or n" (
   inputs: Inputs,
 ) {
   set_time_limit(120s)
-  played = inputs.map(input => "{input.keys}").join("") + "gy"
+  played = keys_for(inputs) + "gy"
   (first_seed, first_shift, keys): (u32, Shift, Text) =
     each((seed, shift.next(), "ss"), (seed, shift, played + "r"), (seed -% 1, shift, played + "n"))
   var game = Game.new(first_seed, first_shift)
@@ -1050,18 +969,9 @@ test "a shift and a number give the same morning, by s, r or n" (
   expect game.state == App.new(seed, shift)
 }
 
-// Opens the round from the list, scrolls through it a row at a time, and goes back. Returns the
-// words of each line.
-fn Game.copy_round(edit self) -> List<List<Text>> {
-  var rows = scrolling_rows(@press("p")).last_items(21).map(row => "{row}")
-  loop {
-    shown = scrolling_rows(@press("\x1b[B")).last_items(21).map(row => "{row}")
-    if shown == rows.last_items(21) { break }
-    rows.push(shown[20])
-  }
-
-  _ = @press("p")
-  rows.map(row => row.words().map(word => "{word}"))
+// The words of each line of the round, as read from the list.
+fn Game.read_round(edit self) -> List<List<Text>> {
+  @read_page("p", heading_rows: 2).map(row => row.words().map(word => "{word}"))
 }
 
 fn owner_words(pair: Pair?) -> Text {
@@ -1089,14 +999,14 @@ fn Game.follow(edit self, round: [List<Text>]) {
 fn check_round(seed: u32, shift: Shift) {
   var game = Game.new(seed, shift)
   _ = game.press("gy")
-  round = game.copy_round()
+  round = game.read_round()
   _ = game.press("r")
   game.follow(round)
   screen = game.press("gy")
   expect screen.contains("40 of 40 guests left in their own shoes. 0 swaps, 0 complaints.")
   done = round[round.size - 1][0]
   expect screen.contains("You were done at {done}, and the head porter at {done}. You were level.")
-  expect game.copy_round() == round
+  expect game.read_round() == round
 }
 
 test "on each shift, the keys of the round for morning 7 are spotless" {
@@ -1142,7 +1052,7 @@ test "p opens the round after the gong, four keys go back to the same list, and 
 test "a porter who makes one more trade after the head porter's last is slower" {
   var game = Game.new(7, :quiet)
   _ = game.press("gy")
-  round = game.copy_round()
+  round = game.read_round()
   _ = game.press("r")
   game.follow(round)
 
@@ -1173,13 +1083,7 @@ test "a morning that wasn't spotless gives no times, and points to p" {
   expect screen.words().all(word => word.count(":") < 2) and not screen.contains("You were")
 }
 
-// Opens the whole book, scrolls to its end, and closes it. Returns its forty lines, with their
-// spacing evened out.
-fn Game.read_book(edit self) -> List<Text> {
-  rows = scrolling_rows(@press("b")) + scrolling_rows(@press("\x1b[F")).last_items(18)
-  _ = @press("b")
-  rows.map(row => row.words().list().join(" "))
-}
+fn Game.read_book(edit self) -> List<Text> { @read_page("b").map(row => evenly_spaced(row)) }
 
 test "in the book for rush morning 1, the twelve with a star had no time to write" {
   var game = Game.new(1, :rush)
@@ -1250,7 +1154,7 @@ fn has_a_remark(line: Str) -> Bool { Remark.all.any(remark => line.contains(rema
 
 test "rush morning 2 has the usual key, and one gap on the page for size 7" {
   var game = Game.new(2, :rush), usual = Game.new(2)
-  expect game.rows_of_key() == usual.rows_of_key()
+  expect game.read_page("c") == usual.read_page("c")
 
   page = lines_under(game.press("l"), "Guest book: everyone with size 7 shoe trees", 5)
   gaps = page.filter(line => line.ends_with(no_remark))
@@ -1267,7 +1171,7 @@ test "on the rush shift, a remark is only ever shown beside a guest with no trai
   var game = Game.at(seed, :rush, minutes, is_tall)
 
   // Then every other screen but the key, which lists all the remarks and no guests.
-  tour: List<Str> = ["b", "\x1b[F", "b?", "?q", "ng", "y", "\x1b[F", "p"]
+  tour: List<Str> = ["b", end_key, "b?", "?q", "ng", "y", end_key, "p"]
   for keys in inputs.map(input => input.keys) + tour {
     screen = game.press(keys)
     writers = game.state.today.book.guests.filter(guest => not (guest.call?.has_train else false))
