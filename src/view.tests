@@ -1,5 +1,3 @@
-import colors { ColorSupport }
-import extra/tui
 import ./balance
 import ./book { Guest, Pair }
 import ./clues { Clues, Luggage, Remark, Trade }
@@ -8,7 +6,11 @@ import ./errands
 import ./hotel { Room, door_number, room_count }
 import ./morning { Morning }
 import ./report { Report }
-import ./screens/harness { Game, Inputs, Minutes, end_key, evenly_spaced, keys_for, screen_after }
+import ./screens/guest_model { expected_remark, has_left, next_early_peek }
+import ./screens/harness { Game, Inputs, Minutes, end_key, keys_for, screen_after }
+import ./screens/reading {
+  evenly_spaced, has_a_remark, has_roof, lines_under, no_remark, shows_pair,
+}
 import ./shifts { Shift }
 import ./shoes { Mud, Shoes, Wear }
 import ./whereabouts { Place }
@@ -32,8 +34,6 @@ test "a small terminal pauses the game" {
   _ = game.press("q")
   expect game.session.has_quit()
 }
-
-const no_remark = "(no time to write)"
 
 // Reads the screen as a player would. Returns the book's lines that fit the pair being looked at.
 // One with no remark counts only if all those with a remark are ruled out.
@@ -298,51 +298,6 @@ test "no screen gives a swap away before the gong" {
   expect wrong.press("").contains(swap_line) and not right.press("").contains(swap_line)
 }
 
-fn has_roof(screen: Str) -> Bool { screen.contains("H O T E L") }
-
-// A room's five columns in the hotel, this many rows above its mat.
-fn drawn(screen: Str, room: Room, above_mat: Int) -> Text {
-  (ground_row, storey) = if has_roof(screen) { (13, 3) } else { (8, 2) }
-  line = screen.lines()[ground_row - storey * (room / 10) - above_mat]
-  left = 4 + 7 * (room % 10) + 3 * (room % 10 / 5)
-  line.char_list()[left..left + 5].map(char => "{char}").join("")
-}
-
-fn drawn_mat(screen: Str, room: Room) -> Text { drawn(screen, room, 0) }
-
-// Any arrow, the door's number and its mark.
-fn drawn_door(screen: Str, room: Room) -> Text {
-  drawn(screen, room, if has_roof(screen) { 2 } else { 1 })
-}
-
-test "every mat shows the size and style of the pair that's on it" (
-  seed: u32,
-  shift: Shift,
-  is_tall: Bool,
-  inputs: Inputs,
-) {
-  set_time_limit(120s)
-  var game = Game.at(seed, shift, 0, is_tall)
-  screen = game.press(keys_for(inputs))
-  today = game.state.today
-  for room in 0..room_count {
-    expected: Text = if today.pairs.pair_at(:mat(room)) is some(pair) {
-      seen = today.book.shoes(pair)
-      "{look.shape(seen.style)} {seen.size}".trim()
-    } else {
-      "░░░░░"
-    }
-
-    expect drawn_mat(screen, room).replace("✓", " ").trim() == expected
-  }
-}
-
-fn expected_remark(state: App, room: Room) -> Text {
-  Guest { clues, call, .. } = state.today.book.guests[room]
-  has_train = call is some(early) and early.has_train
-  if state.deal.shift is :rush and has_train { no_remark } else { clues.remark.words }
-}
-
 test "the whole book gives each guest their own size and clues" (seed: u32, shift: Shift) {
   set_time_limit(120s)
   var game = Game.new(seed, shift, size: (80, 50))
@@ -377,133 +332,6 @@ test "a ring at the desk is counted at the top, and a grumble isn't" {
     each(("z", "1 complaint", "rings the desk"), ("", "0 complaints", "grumbles"))
   screen = game.press(keys + ".".repeat(15))
   expect screen.lines()[0].contains(" {count}") and screen.count(heard) == 1
-}
-
-test "a guest who has left can be told from a sleeper whose mat is empty, without color" {
-  // The porter takes the pair from 106, and 404 leaves for a train at 5:59.
-  screen = screen_after("lz" + ".".repeat(60))
-  expect drawn_mat(screen, 5) == drawn_mat(screen, 33)
-  expect drawn_door(screen, 5) == " 106 " and drawn_door(screen, 33) == " 404-"
-}
-
-fn has_left(today: Morning, room: Room) -> Bool { today.pairs.places.has(:feet(room)) }
-
-// When this guest's early call next has them look out, if that's before the gong.
-fn next_early_peek(today: Morning, room: Room) -> hotel.Time? {
-  var time: Int = try today.book.guests[room].call?.time
-  while time <= today.now { time += 40 }
-  if time < 480 { time } else { none }
-}
-
-fn expected_mark(today: Morning, room: Room) -> Str {
-  if has_left(today, room) { return "-" }
-  if today.peeks.any(seen => seen.room == room and seen.time > today.now - 4) { return "☺" }
-  next = next_early_peek(today, room) else return " "
-  if next <= today.now + 40 { "!" } else { "z" }
-}
-
-test "without color, every door says what its guest is doing, and whether chalk points to it" (
-  seed: u32,
-  shift: Shift,
-  minutes: Minutes,
-  is_tall: Bool,
-  inputs: Inputs,
-) {
-  set_time_limit(120s)
-  var game = Game.at(seed, shift, minutes, is_tall)
-  for input in inputs {
-    screen = game.press(input.keys)
-    today = game.state.today
-    if today.is_over() { return }
-
-    expect has_roof(screen) == is_tall
-    for room in 0..room_count {
-      is_awaited = game.state.chalk_marks.any((pair, mark) => {
-        mark == room and today.pairs.places[pair.owner] is :hand(_)
-      })
-
-      arrow = if is_awaited { "→" } else { " " }
-      expect drawn_door(screen, room) == "{arrow}{door_number(room)}{expected_mark(today, room)}"
-    }
-  }
-}
-
-// How a terminal with these colors is told to show a style.
-fn as_sent(style: tui.Style, palette: ColorSupport) -> tui.Style {
-  sent = tui.format_runs([tui.Run { text: "x", style }], palette)
-  tui.Style {}.after_codes(sent.cut('m').0[2..])
-}
-
-test "a door's number isn't yellow on yellow on a terminal with 16 colors" {
-  var game = Game.new()
-  door = game.frame_after("").runs()[7].first_where(run => run.text.contains("101"))
-    else panic("there's no door 101")
-  sent = as_sent(door.style, :ansi16)
-  expect (sent.color, sent.background) != (:numbered(11), :yellow)
-}
-
-// These are xterm's own.
-const sixteen_colors = [
-  0x000000, 0xcd0000, 0x00cd00, 0xcdcd00, 0x0000ee, 0xcd00cd, 0x00cdcd, 0xe5e5e5,
-  0x7f7f7f, 0xff0000, 0x00ff00, 0xffff00, 0x5c5cff, 0xff00ff, 0x00ffff, 0xffffff,
-]
-
-fn xterm_rgb(color: tui.Color) -> List<Int> {
-  basic: List<tui.Color> = [:black, :red, :green, :yellow, :blue, :magenta, :cyan, :white]
-  number: Int = match color {
-    :numbered(index) => index
-    else => basic.find(color) else panic("{color} isn't one of the 256")
-  }
-
-  levels = [0, 95, 135, 175, 215, 255]
-  match number {
-    0..=15 => [16, 8, 0].map(shift => (sixteen_colors[number] >> shift) & 0xff)
-    16..=231 => [36, 6, 1].map(place => levels[(number - 16) / place % 6])
-    else => List.filled(3, 8 + 10 * (number - 232))
-  }
-}
-
-fn luminance(color: tui.Color) -> F64 {
-  light = xterm_rgb(color).map(level => colors.srgb_to_linear(F64(level) / 255.0))
-  0.2126 * light[0] + 0.7152 * light[1] + 0.0722 * light[2]
-}
-
-// The ratio that WCAG defines, from 1 to 21.
-fn contrast(style: tui.Style) -> F64 {
-  (ink, paper) = (luminance(style.color), luminance(style.background))
-  (max(ink, paper) + 0.05) / (min(ink, paper) + 0.05)
-}
-
-test "whatever has a background of its own can be read, with 16 colors or 256" (
-  seed: u32,
-  shift: Shift,
-  minutes: Minutes,
-  is_tall: Bool,
-  inputs: Inputs,
-) {
-  set_time_limit(120s)
-  var game = Game.at(seed, shift, minutes, is_tall), styles = List<tui.Style>()
-  for input in inputs {
-    for line in game.frame_after(input.keys).runs() {
-      for run in line {
-        if run.style.background is not :usual { styles.push_unique(run.style) }
-      }
-    }
-  }
-
-  for style in styles {
-    for palette in [ColorSupport.ansi16, :ansi256] {
-      expect contrast(as_sent(style, palette)) >= 3.0
-    }
-  }
-}
-
-// The lines below a heading, with their spacing evened out.
-fn lines_under(screen: Str, heading: Str, count: Size) -> List<Text> {
-  lines = screen.lines()
-  at = lines.find_where(line => line.starts_with("── {heading} ─"))
-    else panic("{heading} isn't in {screen}")
-  lines[at + 1..at + 1 + count].map(line => evenly_spaced(line))
 }
 
 fn expected_place_line(state: App, title: Str, place: Place) -> Text {
@@ -587,10 +415,6 @@ test "the panels show what's within reach, its page of the book, and all that wa
     check_open_page(game.state, screen)
     check_overheard(game.state, screen, heard_before)
   }
-}
-
-test "each style has a shape of its own" {
-  expect Set.of(shoes.Style.all.map(style => "{look.shape(style)}")).size == shoes.Style.all.size
 }
 
 test "the game says that a plumber kneels, and that feeding the ducks gives river slime" {
@@ -715,12 +539,6 @@ test "the instructions and the whole line of keys mention c" {
   expect screen_after("?").contains("c     read the key to the clues")
   expect screen_after("").lines()[23].trim_end()
     == "←→↑↓ go z x hands tab look 1-5 chalk b book c clues . wait g gong ? help q quit"
-}
-
-// Whether the panel has a line for a pair that starts like this, and has this chalk or none.
-fn shows_pair(screen: Str, start: Str, chalk: Str = "") -> Bool {
-  screen.lines()
-    .any(line => line.starts_with(start) and (line.cut_text("→").1 else "").trim() == chalk)
 }
 
 test "chalk goes on the pair that was chosen, after a wait or a walk into the ceiling" {
@@ -876,17 +694,6 @@ test "on the rush shift, the book begins with 24 early risers, and the rest have
   for rank in 0..24 {
     expect times[rank] == hotel.clock_face(40 + 16 * rank) + if rank % 2 == 1 { "*" } else { "" }
   }
-}
-
-test "on the quiet shift, four doors show z, and nothing is overheard until 5:45" {
-  var game = Game.new(7, :quiet)
-  start = game.press("")
-  expect List.filled_by(40, room => drawn_door(start, room)).count(door => door.ends_with("z")) == 4
-  expect game.press(".".repeat(44)).contains("Snoring")
-
-  screen = game.press(".")
-  expect screen.starts_with("5:45:00") and screen.contains(" 0 complaints")
-  expect screen.count(" nods ") + screen.count(" grumbles") == 1
 }
 
 test "the instructions, the corridors and the list each show the shift and the whole number" {
@@ -1149,8 +956,6 @@ test "the gaps come and go with the shift" {
   expect game.press("s").contains("quiet morning 1 ")
   expect game.read_book().count(line => has_a_remark(line)) == 40
 }
-
-fn has_a_remark(line: Str) -> Bool { Remark.all.any(remark => line.contains(remark.words)) }
 
 test "rush morning 2 has the usual key, and one gap on the page for size 7" {
   var game = Game.new(2, :rush), usual = Game.new(2)

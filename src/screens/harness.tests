@@ -90,5 +90,3 @@ pub table Input | keys: Str {
 pub type Inputs = List<Input> where it.size <= 60
 
 pub fn keys_for(inputs: [Input]) -> Text { inputs.map(input => "{input.keys}").join("") }
-
-pub fn evenly_spaced(line: Str) -> Text { line.words().list().join(" ") }
