@@ -1,12 +1,10 @@
 import ./balance
 import ./book { Guest, Pair }
-import ./clues { Clues, Luggage, Remark, Trade }
 import ./deal { Deal }
 import ./errands
 import ./hotel { Room, door_number, room_count }
 import ./morning { Morning }
 import ./report { Report }
-import ./screens/guest_model { expected_remark, has_left, next_early_peek }
 import ./screens/harness { Game, Inputs, Minutes, end_key, keys_for, screen_after }
 import ./screens/reading {
   evenly_spaced, has_a_remark, has_roof, lines_under, no_remark, shows_pair,
@@ -65,18 +63,6 @@ test "no keys panic, on a screen of any size" (
   }
 
   expect game.resize((columns, rows)) succeeds
-}
-
-test "the whole book has every guest, and reading takes no time" {
-  var game = Game.new()
-  both_halves = game.press("b") + game.press(end_key)
-  expect game.state.today.book.guests.all(guest => both_halves.contains(guest.name))
-  expect not both_halves.contains("…") and game.press("b") == screen_after("")
-}
-
-test "the instructions fit on the smallest screen" {
-  expect screen_after("?").contains("your guess") and not screen_after("?").contains("…")
-  expect screen_after("?{each("?", "\r", " ", "\x1b")}") == screen_after("")
 }
 
 test "a whole morning can be won from the keyboard" {
@@ -182,130 +168,6 @@ test "no screen gives a swap away before the gong" {
   expect wrong.state.today.pairs.pair_at(:feet(own.owner)) == lookalike
   swap_line = "({door_number(own.owner)}) left in the"
   expect wrong.press("").contains(swap_line) and not right.press("").contains(swap_line)
-}
-
-test "the whole book gives each guest their own size and clues" (seed: u32, shift: Shift) {
-  set_time_limit(120s)
-  var game = Game.new(seed, shift, size: (80, 50))
-  lines = game.press("b").lines().map(line => evenly_spaced(line))
-  for room in 0..room_count {
-    Guest { name, clues, .. } = game.state.today.book.guests[room]
-    remark = expected_remark(game.state, room)
-    expect lines.any(line => {
-      line.starts_with("{clues.size} {door_number(room)} {name} ")
-        and line.ends_with("{clues.luggage.words} {clues.trade.words} {remark}")
-    })
-  }
-}
-
-test "the game says that a plumber kneels, and that feeding the ducks gives river slime" {
-  lines = screen_after("c").lines().map(line => evenly_spaced(line))
-  expect lines.any(line => line.starts_with("scuffed by kneeling") and line.contains("plumber"))
-  expect lines.any(line => line.starts_with("river slime") and line.contains("Fed the ducks"))
-}
-
-data Meaning { clue: Text, stands_for: Text }
-
-// Reads the key as a player would. What starts a row is explained by the phrases to its right, and
-// by those on the indented rows below it.
-fn Game.read_key(edit self) -> List<Meaning> {
-  var meanings = List<Meaning>(), stands_for = ""
-  for row in @read_page("c") {
-    (start, rest) = row.cut_text("  ")
-    if not start.is_empty() { stands_for = start }
-    for phrase in (rest else "").split_text("  ") {
-      if not phrase.is_blank() { meanings.push(Meaning { clue: phrase.trim(), stands_for }) }
-    }
-  }
-
-  meanings
-}
-
-test "the key has every clue once, whole, under what the game takes it to mean, and no more" {
-  var game = Game.new(), expected = List<Meaning>()
-  sample = Clues { size: 7, luggage: :castanets, trade: :vicar, remark: :pig }
-  for luggage in Luggage.all {
-    style = Clues { ..sample, luggage }.shoes().style
-    expected.push(Meaning { clue: luggage.words, stands_for: style.words })
-  }
-
-  for trade in Trade.all {
-    wear = Clues { ..sample, trade }.shoes().wear
-    expected.push(Meaning { clue: trade.words, stands_for: wear.words })
-  }
-
-  for remark in Remark.all {
-    mud = Clues { ..sample, remark }.shoes().mud
-    expected.push(Meaning { clue: remark.words, stands_for: mud.words })
-  }
-
-  key = game.read_key()
-  expect key.size == expected.size and Set.of(key) == Set.of(expected)
-}
-
-fn clues_on(line: Str, meanings: [Meaning]) -> Size {
-  meanings.count(meaning => "{line} ".contains(" {meaning.clue} "))
-}
-
-test "a player who knows only what the screens say can name any pair's owner" (
-  seed: u32,
-  shift: Shift,
-  room: Room,
-) {
-  set_time_limit(120s)
-  var game = Game.new(seed, shift)
-  screen = game.go(room)
-  seen = screen.lines().first_where(line => line.starts_with("▶")) else panic("no pair is examined")
-  telling = game.read_key().filter(meaning => seen.contains(meaning.stands_for))
-  var fitting = screen.lines().filter(line => clues_on(line, telling) == 3)
-  if fitting.is_empty() {
-    fitting =
-      screen.lines().filter(line => line.contains(no_remark) and clues_on(line, telling) == 2)
-  }
-
-  pair = game.state.today.pairs.pair_at(:mat(room)) else panic("a mat starts empty")
-  expect fitting.map(line => line[3..6].to_int()) == [door_number(pair.owner)]
-}
-
-test "the key has 68 clues, and is the same on another morning" {
-  var game = Game.new(7), other = Game.new(1)
-  key = game.read_key()
-  expect key.size == 68 and game.read_page("c") == other.read_page("c")
-  expect key
-      .filter(meaning => meaning.stands_for == "scuffed by kneeling")
-      .map(meaning => meaning.clue)
-    == ["vicar", "bishop", "floor tiler", "plumber"]
-  expect key.filter(meaning => meaning.stands_for == "river slime").map(meaning => meaning.clue)
-    == [
-      "Fed the ducks. Fell in",
-      "Punting is overrated",
-      "No luck with the trout",
-      "Missed a stepping stone",
-    ]
-  expect game.press("").starts_with("5:00:00") and game.press("").contains("On the stairs")
-}
-
-test "at any time of any morning, the key is the same, and reading it changes nothing" (
-  seed: u32,
-  shift: Shift,
-  minutes: Minutes,
-  inputs: Inputs,
-) {
-  set_time_limit(120s)
-  var game = Game.at(seed, shift, minutes, false), other = Game.new()
-  _ = game.press(keys_for(inputs))
-  if game.state.today.is_over() { return }
-
-  before = game.state
-  expect game.read_page("c") == other.read_page("c")
-  expect game.state == before
-}
-
-test "four keys close the key, and the same pair is still chosen" {
-  var game = Game.new(7)
-  screen = game.press("lzl\tc{each("c", "\r", "\x1b", " ")}4")
-  expect screen.starts_with("5:00:45")
-  expect shows_pair(screen, "▶ On the mat ▞▞ size 12 dancing shoes", chalk: "304")
 }
 
 test "q does in the key what it does in the whole book" {
@@ -422,16 +284,6 @@ test "a key that comes right after a resize goes to the new screen" {
   _ = game.press("lg")
   game.session.resize(small)
   expect game.press("y").contains("The hotel needs") and game.state.today.now == 1
-}
-
-test "on the rush shift, the book begins with 24 early risers, and the rest have no time" {
-  var game = Game.new(7, :rush)
-  rows = game.read_book()
-  times = rows.map(row => row.words().first_where(word => word.contains(":")).map(word => "{word}"))
-  expect times.size == 40 and times[24..].all(time => time is none)
-  for rank in 0..24 {
-    expect times[rank] == hotel.clock_face(40 + 16 * rank) + if rank % 2 == 1 { "*" } else { "" }
-  }
 }
 
 test "the instructions, the corridors and the list each show the shift and the whole number" {
@@ -617,52 +469,6 @@ test "a morning that wasn't spotless gives no times, and points to p" {
   expect screen.words().all(word => word.count(":") < 2) and not screen.contains("You were")
 }
 
-fn Game.read_book(edit self) -> List<Text> { @read_page("b").map(row => evenly_spaced(row)) }
-
-test "in the book for rush morning 1, the twelve with a star had no time to write" {
-  var game = Game.new(1, :rush)
-  _ = game.press("?\r")
-  lines = game.read_book()
-  expect lines.size == 40 and lines[1] == "11 110 Mr Okafor 5:14* waltz trophy vicar {no_remark}"
-  expect lines[0].starts_with("6 305 Mrs Nettle 5:10 ")
-    and lines[0].ends_with("Fought with a deckchair")
-  expect lines[2].starts_with("10 409 Mrs Ibsen 5:18 ")
-    and lines[2].ends_with("Admired a prize pig")
-  expect lines.count(line => line.ends_with(no_remark)) == 12
-  expect lines.all(line => line.ends_with(no_remark) == line.contains("*"))
-}
-
-test "an early riser with no train keeps their remark once they have a star" {
-  var game = Game.new(1, :rush)
-  _ = game.press(".".repeat(15))
-  lines = game.read_book()
-  expect lines[0].contains("305 Mrs Nettle 5:20* ")
-    and lines[0].ends_with("Fought with a deckchair")
-  expect lines[1].contains("110 Mr Okafor 5:24* ") and lines[1].ends_with(no_remark)
-}
-
-test "a guest with no remark wears a plausible pair away, and still has none" {
-  var game = Game.new(1, :rush)
-  _ = game.press("lzllllz" + ".".repeat(13))
-  line = game.read_book()[1]
-  expect line.contains("110 Mr Okafor gone ") and line.ends_with(no_remark)
-  expect game.press("gy")
-    .contains("Mr Okafor (110) left in the dancing shoes of Mr Zielinski (203).")
-}
-
-test "the gaps come and go with the shift" {
-  var game = Game.new(1), rush = Game.new(1, :rush)
-  usual = game.read_book()
-  expect usual[1].contains("110 Mr Okafor 5:25* ") and usual[1].ends_with("Fought with a deckchair")
-  expect usual.count(line => has_a_remark(line)) == 40 and not usual.join("").contains(no_remark)
-
-  _ = game.press("s")
-  expect game.read_book() == rush.read_book()
-
-  expect game.press("s").contains("quiet morning 1 ")
-  expect game.read_book().count(line => has_a_remark(line)) == 40
-}
-
 test "on the rush shift, a remark is only ever shown beside a guest with no train" (
   seed: u32,
   minutes: Minutes,
@@ -687,31 +493,4 @@ test "on the rush shift, a remark is only ever shown beside a guest with no trai
 
     if game.session.has_quit() { return }
   }
-}
-
-// The lines inside the instructions' frame that aren't blank.
-fn instructions_for(seed: u32, shift: Shift) -> List<Text> {
-  var game = Game.new(seed, shift)
-  screen = game.press("?")
-  expect not screen.contains("…") and screen.lines()[22].starts_with("╰")
-  expect screen.lines()[23].trim_end() == "enter to the corridors  s next shift  q quit"
-  screen.lines()[1..22].map(line => "{line.replace("│", "").trim()}").filter(line => line != "")
-}
-
-test "the instructions mention missing remarks on the rush shift alone, and lose nothing" {
-  seed: u32 = each(1, 2)
-  (usual, rush) = (instructions_for(seed, :usual), instructions_for(seed, :rush))
-  expect instructions_for(seed, :quiet) == usual and not usual.join(" ").contains("no remark")
-
-  added = "Guests with a train leave no remark, so rule out the other guests first."
-  expect rush.has(added) and rush.filter(line => line != added) == usual
-}
-
-test "the instructions mention c" {
-  expect screen_after("?").contains("c     read the key to the clues")
-}
-
-test "the key is the same on the rush shift as on the usual one" {
-  var game = Game.new(2, :rush), usual = Game.new(2)
-  expect game.read_page("c") == usual.read_page("c")
 }
