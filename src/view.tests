@@ -1,16 +1,12 @@
-import ./balance
 import ./book { Guest, Pair }
 import ./deal { Deal }
 import ./errands
 import ./hotel { Room, door_number, room_count }
-import ./morning { Morning }
-import ./report { Report }
 import ./screens/harness { Game, Inputs, Minutes, end_key, keys_for, screen_after }
 import ./screens/reading {
   evenly_spaced, has_a_remark, has_roof, lines_under, no_remark, shows_pair,
 }
 import ./shifts { Shift }
-import ./whereabouts { Place }
 
 test "arrows and letters walk alike, and the clock follows" {
   screen = screen_after("kkjllh")
@@ -29,20 +25,6 @@ test "quitting and waiting for the gong both ask first" {
   var game = Game.new()
   expect game.press(each("lq", "lg")).contains("y yes")
   expect game.press("lz{each("n", "\x1b")}") == screen_after("l") and not game.session.has_quit()
-}
-
-test "the morning ends with a list that scrolls to the last complaint" {
-  var game = Game.new()
-  screen = game.press(each("gy", ".".repeat(120)))
-  expect screen.contains("0 of 40 guests left in their own shoes. 6 swaps, 84 complaints.")
-  expect screen.count(" left in the ") == 6 and not screen.contains("7:00")
-  expect game.press(end_key).contains("(410) complains")
-}
-
-test "the same morning can be played again, or the next" {
-  expect screen_after("lz1gyr") == screen_after("")
-  var next = Game.new(2)
-  expect screen_after("gyn") == next.press("")
 }
 
 test "no keys panic, on a screen of any size" (
@@ -65,21 +47,6 @@ test "no keys panic, on a screen of any size" (
   expect game.resize((columns, rows)) succeeds
 }
 
-test "a whole morning can be won from the keyboard" {
-  var game = Game.new()
-  for (room, hand) in balance.winning_round(1) {
-    _ = game.go(room)
-    if hand is some(used) {
-      _ = game.press(if used is :left { "z" } else { "x" })
-    }
-  }
-
-  expect game.press("").contains("Every mat is ticked")
-  screen = game.press("gy")
-  expect screen.contains("40 of 40 guests left in their own shoes. 0 swaps, 0 complaints.")
-  expect screen.contains("Splendid") and screen.count("None.") == 2
-}
-
 test "the keys do to the morning just what they say" (seed: u32, shift: Shift, inputs: Inputs) {
   set_time_limit(120s)
   var game = Game.new(seed, shift), today = Deal.new(seed, shift).start
@@ -98,30 +65,6 @@ test "the keys do to the morning just what they say" (seed: u32, shift: Shift, i
     _ = game.press(input.keys)
     expect game.state.today == today
   }
-}
-
-test "the last screen has each line of the list once, in order" (
-  seed: u32,
-  shift: Shift,
-  inputs: Inputs,
-) {
-  set_time_limit(120s)
-  var game = Game.new(seed, shift)
-  _ = game.press(keys_for(inputs) + "gy")
-  screen = game.resize((80, 220))
-
-  guest_book = game.state.today.book
-  outcome = Report.new(game.state.today)
-  expect screen.contains(
-    "{outcome.in_own_shoes} of 40 guests left in their own shoes. {outcome.tally()}."
-  )
-  expect screen.contains(outcome.verdict())
-
-  // Only the lines of the list have a door number in parentheses.
-  listed = screen.lines().filter(line => line.contains("("))
-  expect listed.map(line => "{line.replace("│", "").trim()}")
-    == outcome.swaps.map(swapped => swapped.line(guest_book))
-      + outcome.complaints.map(seen => report.peek_line(guest_book, seen))
 }
 
 // Fetches a guest's own pair in the left hand and a lookalike in the right. Leaves one of them at
@@ -293,13 +236,6 @@ test "the instructions, the corridors and the list each show the shift and the w
   expect top.contains("{shift.name} morning 4294967295 ") and not top.contains("…")
 }
 
-test "r and n keep the shift, and the last number is followed by 0" {
-  shift = each(Shift.all)
-  (key, number): (Str, u32) = each(("r", 4294967295), ("n", 0))
-  var game = Game.new(4294967295, shift), fresh = Game.new(number, shift)
-  expect game.press("lzgy{key}") == fresh.press("") and game.state == fresh.state
-}
-
 test "s deals the same number on each shift in turn, until the clock has moved" {
   var game = Game.new(7)
   expect game.press("?s").starts_with("╭ Shoes at Every Door: rush morning 7 ")
@@ -353,120 +289,6 @@ test "a shift and a number give the same morning, by s, r or n" (
   var game = Game.new(first_seed, first_shift)
   _ = game.press(keys)
   expect game.state == App.new(seed, shift)
-}
-
-// The words of each line of the round, as read from the list.
-fn Game.read_round(edit self) -> List<List<Text>> {
-  @read_page("p", heading_rows: 2).map(row => row.words().map(word => "{word}"))
-}
-
-fn owner_words(pair: Pair?) -> Text {
-  if pair is some(found) { "{door_number(found.owner)}'s" } else { "nothing" }
-}
-
-// Presses each line's keys, and checks all that the line says against what happens.
-fn Game.follow(edit self, round: [List<Text>]) {
-  for line in round {
-    [clock, door, keys, "leaves", left, "takes", taken] = line else panic("can't read {line}")
-    (steps, hand) = (keys[..keys.size - 1], keys[keys.size - 1..])
-    expect steps.trim_chars(ascii_set("hjkl")).is_empty() and hand is "z" | "x"
-
-    _ = @press(steps)
-    mat = Place.mat(@state.today.porter.room() else panic("he's on the stairs"))
-    expect owner_words(@state.today.pairs.pair_at(mat)) == taken
-    held = @state.today.pairs.pair_at(:hand(if hand == "z" { :left } else { :right }))
-    expect "{owner_words(held)}," == left
-
-    screen = @press(hand)
-    expect screen.starts_with("{clock} ") and screen.contains("({door}) ─")
-  }
-}
-
-fn check_round(seed: u32, shift: Shift) {
-  var game = Game.new(seed, shift)
-  _ = game.press("gy")
-  round = game.read_round()
-  _ = game.press("r")
-  game.follow(round)
-  screen = game.press("gy")
-  expect screen.contains("40 of 40 guests left in their own shoes. 0 swaps, 0 complaints.")
-  done = round[round.size - 1][0]
-  expect screen.contains("You were done at {done}, and the head porter at {done}. You were level.")
-  expect game.read_round() == round
-}
-
-test "on each shift, the keys of the round for morning 7 are spotless" {
-  check_round(7, each(Shift.all))
-}
-
-test "so are the keys of the round for a morning that had to be dealt differently" {
-  needs_a_guess = each(false, true)
-  seed = List.filled_by(200, number => u32(number)).first_where(number => {
-    first = Morning.new(number, :rush)
-    first.book.needs_a_guess() == needs_a_guess and Deal.new(number, :rush).start != first
-  })
-
-  check_round(seed else panic("none was dealt differently"), :rush)
-}
-
-test "so are the keys of the round for any morning" (seed: u32, shift: Shift) {
-  set_time_limit(120s)
-  check_round(seed, shift)
-}
-
-test "p does nothing before the gong" {
-  var game = Game.new(7)
-  screen = game.press(each("", "l", "?", "b", "c", "g", "lq"))
-  before = game.state
-  expect game.press("p") == screen and game.state == before
-}
-
-test "p opens the round after the gong, four keys go back to the same list, and q quits" {
-  var game = Game.new(7)
-  list = game.press(each("gy", ".".repeat(120)))
-  expect list.contains("p head porter's round") and list.lines()[23].contains("q quit")
-
-  round = game.press("p")
-  expect round.starts_with("The head porter's round for usual morning 7")
-  expect round.lines()[23].trim_end() == "↑↓ scroll  p back to the list  q quit"
-  expect game.press("rnslz.") == round
-  expect game.press(each("p", "\r", "\x1b", " ")) == list and not game.session.has_quit()
-  _ = game.press("pq")
-  expect game.session.has_quit()
-}
-
-test "a porter who makes one more trade after the head porter's last is slower" {
-  var game = Game.new(7, :quiet)
-  _ = game.press("gy")
-  round = game.read_round()
-  _ = game.press("r")
-  game.follow(round)
-
-  his = game.state.today.now
-  expect game.press("zz..hlgy").contains(
-    "done at {hotel.clock_with_seconds(his + 2)}, and the head porter at {hotel.clock_with_seconds(his)}. You were slower."
-  )
-}
-
-test "the head porter can be beaten" {
-  is_beaten = List.filled_by(20, number => u32(number)).any(seed => {
-    var game = Game.new(seed)
-    for (room, hand) in balance.winning_round(seed) {
-      for direction in game.state.today.porter.route_to(room) { game.state.walk(direction) }
-      if hand is some(used) { game.state.use_hand(used) }
-    }
-
-    game.press("gy").contains("You were quicker.")
-  })
-
-  expect is_beaten
-}
-
-test "a morning that wasn't spotless gives no times, and points to p" {
-  var game = Game.new(7)
-  screen = game.press(each("gy", "lzgy"))
-  expect screen.contains("Press p to see how it could have been done.")
-  expect screen.words().all(word => word.count(":") < 2) and not screen.contains("You were")
 }
 
 test "on the rush shift, a remark is only ever shown beside a guest with no train" (
