@@ -11,6 +11,9 @@ import ../view
 pub const end_key = "\x1b[F"
 const down_key = "\x1b[B"
 
+// A terminal that's too small to play on.
+pub const small = (70, 20)
+
 pub data Game { state: App, session: ui.Session }
 
 // It starts in the corridors, as if the instructions had just been closed.
