@@ -53,6 +53,13 @@ test "no keys panic, on a screen of any size" (
   expect game.resize((columns, rows)) succeeds
 }
 
+test "a wider terminal has the same screen in its middle" {
+  var game = Game.new(7)
+  narrow = game.press(each("", "?", "b", "gy")).lines().map(line => "{line.trim_end()}")
+  wide = game.resize((100, 24)).lines().map(line => "{line.trim_end()}")
+  expect wide == narrow.map(line => "{(" ".repeat(10) + line).trim_end()}")
+}
+
 test "the instructions, the corridors and the list each show the shift and the whole number" {
   shift = each(Shift.all)
   var game = Game.new(4294967295, shift)

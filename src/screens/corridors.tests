@@ -105,6 +105,14 @@ test "a step into usual morning 7 shows its name, the first pair and who is up n
     and screen.contains("Up next: 5:15 407, size 10, map, compass  5:25* 404")
 }
 
+test "a step into rush morning 7, which is dealt differently, shows its pair and who is up next" {
+  screen = screen_after("l", 7, :rush)
+  expect screen.contains("At the door of Mrs Bramble (106)")
+  expect shows_pair(screen, "▶ On the mat ▙▙ size 9 hiking boots, scorched by sparks, coal dust")
+  expect screen.contains("Up next: 5:10 305, size 5, map, compass  5:14* 209, size 6, dumbbells")
+  expect screen_after("lgy", 7, :rush).contains(" 10 swaps, 122 complaints.")
+}
+
 test "a ring at the desk is counted at the top, and a grumble isn't" {
   var game = Game.new()
   _ = game.go(24)
@@ -304,6 +312,21 @@ test "when many guests look out at once on the rush shift, each of them is overh
     screen = game.press(".")
     check_overheard(game.state, screen, heard_before)
   }
+}
+
+test "the Meanwhile line gives no swap away" {
+  var swapped = Game.new(1, :rush), righted = Game.new(1, :rush)
+  screens = [swapped.press(".".repeat(54)), righted.press("lllzhhhkklllzh" + ".".repeat(50))]
+  expect screens.all(screen => screen.starts_with("5:54:00"))
+  expect screens[0].lines()[22].trim_end() == "     Meanwhile, 308 walks off, 405 complains."
+  expect lines_under(screens[0], "Overheard", 2) == lines_under(screens[1], "Overheard", 2)
+
+  _ = swapped.press("gy")
+  _ = righted.press("gy")
+  expect swapped.resize((80, 220))
+    .lines()
+    .any(line => line.contains("(308) left in the") and line.contains("(108)."))
+  expect not righted.resize((80, 220)).contains("(308) left in the")
 }
 
 test "the line of keys is whole at 80 columns" {

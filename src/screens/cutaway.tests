@@ -166,3 +166,8 @@ test "whatever has a background of its own can be read, with 16 colors or 256" (
     }
   }
 }
+
+test "the hotel has a roof from 30 rows" {
+  var game = Game.new(7)
+  expect not has_roof(game.resize((80, 29))) and has_roof(game.resize((80, 30)))
+}

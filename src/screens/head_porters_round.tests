@@ -68,6 +68,18 @@ fn check_round(seed: u32, shift: Shift) {
   expect game.read_round() == round
 }
 
+test "the round for morning 7 has a known length, start and end on each shift" {
+  (shift, lines, first_keys, done) = each(
+    (Shift.quiet, 49, "klz", "6:17:45"),
+    (:usual, 58, "khz", "6:27:45"),
+    (:rush, 58, "lx", "6:36:00"),
+  )
+  var game = Game.new(7, shift)
+  _ = game.press("gy")
+  round = game.read_round()
+  expect round.size == lines and round[0][2] == first_keys and round[lines - 1][0] == done
+}
+
 test "on each shift, the keys of the round for morning 7 are spotless" {
   check_round(7, each(Shift.all))
 }

@@ -36,6 +36,25 @@ test "the screen has each line of the list once, in order" (
       + outcome.complaints.map(seen => report.peek_line(guest_book, seen))
 }
 
+test "a pair that's put down on the gong counts" {
+  var game = Game.new(7)
+  screen = game.press("khzlllll" + ".".repeat(117) + "hl")
+  expect screen.starts_with("6:59:45") and screen.contains("(209) ─")
+
+  (key, summary) = each(
+    ("z", "1 of 40 guests left in their own shoes. 4 swaps, 85 complaints."),
+    (".", "0 of 40 guests left in their own shoes. 4 swaps, 86 complaints."),
+  )
+  expect game.press(key).contains(summary)
+}
+
+test "the gong cuts a flight of stairs short" {
+  var game = Game.new(7)
+  expect game.press(".".repeat(119)).contains("Up next: everyone else, at the gong.")
+  expect game.press("kj").starts_with("6:59:45")
+  expect game.press("k") == screen_after("gy", 7)
+}
+
 test "a whole morning can be won from the keyboard" {
   var game = Game.new()
   for (room, hand) in balance.winning_round(1) {
@@ -82,4 +101,12 @@ test "r and n keep the shift, and the last number is followed by 0" {
   (key, number): (Str, u32) = each(("r", 4294967295), ("n", 0))
   var game = Game.new(4294967295, shift), fresh = Game.new(number, shift)
   expect game.press("lzgy{key}") == fresh.press("") and game.state == fresh.state
+}
+
+test "the next morning's list opens at the top" {
+  var game = Game.new(7)
+  top = game.press("gy")
+  expect game.press(end_key) != top
+  _ = game.press("n")
+  expect game.press("gy") == screen_after("gy", 8)
 }

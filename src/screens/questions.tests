@@ -10,6 +10,15 @@ test "quitting and waiting for the gong both ask first" {
   expect game.press("lz{each("n", "\x1b")}") == screen_after("l") and not game.session.has_quit()
 }
 
+test "q closes a page before it asks, unless the terminal is too small to show the page" {
+  var game = Game.new()
+  page = game.press("l" + each("b", "c", "?"))
+  _ = game.resize(small)
+  _ = game.press("qn")
+  expect game.resize((80, 24)) == page
+  expect game.press("qn") == screen_after("l")
+}
+
 test "q does in the key what it does in the whole book" {
   var in_key = Game.new(), in_book = Game.new()
   (before, after) = each(("", "q"), ("l", "q"), ("l", "qn"), ("l", "qy"))

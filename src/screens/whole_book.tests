@@ -15,6 +15,17 @@ test "the whole book has every guest, and reading takes no time" {
   expect not both_halves.contains("…") and game.press("b") == screen_after("")
 }
 
+test "the book opens at the top, under a heading that lines up with its columns" {
+  var game = Game.new(7)
+  top = game.press("b")
+  expect top.lines()[0].trim_end()
+    == "Sz Room Guest         Up    Luggage        Trade       Remarks"
+  expect top.lines()[1].starts_with("10 407  Mr Snodgrass  5:15  map, compass   ")
+  expect game.press(end_key) != top
+  _ = game.press("b")
+  expect game.press("b") == top
+}
+
 test "the whole book gives each guest their own size and clues" (seed: u32, shift: Shift) {
   set_time_limit(120s)
   var game = Game.new(seed, shift, size: (80, 50))
