@@ -7,18 +7,19 @@ import ./shifts { Shift }
 import ./shoes { ShoeSize }
 import ./whereabouts { Hand, Place }
 
-// What's shown until the morning is over.
-pub type Screen = corridors | instructions | whole_book | clue_key | asking_about_gong
+pub type Screen =
+  | main                                 // The corridors, or after the gong the manager's list.
+  | page(Page)                           // It closes to the main screen.
+  | question(Question, back_to: Screen)  // The answer "no" leads to `back_to`.
+
+pub type Page = instructions | whole_book | clue_key | head_porters_round
+pub type Question = wait_for_gong | quit
 
 // A line on a page of the guest book.
 type Line = Int where 0 <= it < guests_per_page
 
 pub type App {
-  pub screen: Screen = :corridors,
-  // This question covers the screen, so that asking it on a small terminal disturbs nothing.
-  pub is_asking_to_quit: Bool = false,
-  // After the gong, the head porter's round can take the place of the manager's list.
-  pub is_reading_round: Bool = false,
+  pub screen: Screen = :main,
   // It's frozen because the whole App is copied for every key.
   pub readonly deal: Frozen<Deal>,
   pub readonly today: Morning,

@@ -26,11 +26,6 @@ pub fn show(state: App, rows: Size) {
   within_reach(state)
   open_page(state)
   news(state.today)
-
-  // The line of keys is full, and nothing has been overheard yet to need this row.
-  if state.can_change_shift() and state.screen is :corridors {
-    ui.styled_text([run("s", look.strong), run(" next shift, until the clock moves", look.faint)])
-  }
 }
 
 fn heading(title: Str) {

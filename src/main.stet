@@ -41,7 +41,7 @@ fn run_on_screen(edit app: App) -> ui.Ending {
 fn main() -> u8 {
   options = cli.read<Options>("shoes") catch e { return cli.report(e) }
   var app = App.new(options.seed else u32(Random.below(100_000)), options.shift)
-  app.screen = :instructions
+  app.screen = :page(:instructions)
   ending = run_on_screen(edit app) catch e {
     return io.report(1, "shoes: can't use the terminal: {e}")
   }

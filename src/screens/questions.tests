@@ -1,4 +1,5 @@
 // The questions about quitting and the gong, and the pause on a terminal that's too small.
+import ../app { Screen }
 import ../hotel
 import ./harness { Game, screen_after, small }
 
@@ -98,6 +99,10 @@ table Window | size: (Int, Int) {
 
 type Presses = List<(Window, Press)> where it.size <= 20
 
+fn behind_quit_question(screen: Screen) -> Screen {
+  if screen is :question(:quit, back_to) { back_to } else { screen }
+}
+
 fn Game.check_press(edit self, window: Window, press: Press) {
   shown = @resize(window.size)
   before = @state
@@ -115,7 +120,7 @@ fn Game.check_press(edit self, window: Window, press: Press) {
   if window is not :full {
     expect screen.contains("The hotel needs") != is_asking
     expect @state.today == before.today and @state.chalk_marks == before.chalk_marks
-    expect @state.screen == before.screen
+    expect behind_quit_question(@state.screen) == behind_quit_question(before.screen)
   }
 
   expect @resize((80, 24)).contains(quit_question) == is_asking
