@@ -1,7 +1,7 @@
 // The guest book: who sleeps in each room, and when they get up.
 import random { Rng }
 import ./clues { Clues, Luggage, Remark, Trade }
-import ./hotel { Room, Time, room_count, ticks_per_minute }
+import ./hotel { Room, Time, door_number, room_count, ticks_per_minute }
 import ./shifts { Shift }
 import ./shoes { Mud, ShoeSize, Shoes, Style, Wear, largest_size, smallest_size }
 
@@ -222,6 +222,8 @@ pub fn Book.accepts(self, room: Room, pair: Pair) -> Bool {
 
   @shoes(pair).passes_for(@guests[room].clues.shoes())
 }
+
+pub fn Book.guest_label(self, room: Room) -> Text { "{@guests[room].name} ({door_number(room)})" }
 
 pub fn Book.rooms_where(self, is_wanted: fn(Guest) -> Bool) -> List<Room> {
   claim result.size == @guests.count(is_wanted)

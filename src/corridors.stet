@@ -9,8 +9,8 @@ import ./entries
 import ./hotel { clock_face, clock_with_seconds, door_number, gong_time }
 import ./look { run }
 import ./morning { Morning }
+import ./overheard
 import ./peek { Peek }
-import ./report
 import ./whereabouts { Place }
 
 const rows_for_tall_hotel = 30
@@ -67,7 +67,7 @@ fn call_list(state: App) {
 
 fn within_reach(state: App) {
   if state.today.porter.room() is some(room) {
-    heading("At the door of {report.guest_label(state.today.book, room)}")
+    heading("At the door of {state.today.book.guest_label(room)}")
     place_line(state, "On the mat", :mat(room))
   } else {
     heading("On the stairs")
@@ -125,16 +125,9 @@ fn news(today: Morning) {
   ui.with_size((_, rows) => {
     if today.peeks.is_empty() { ui.label("Snoring, on four floors.", style: look.faint) }
 
-    // On the rush shift, more guests can look out at once than there are rows.
-    latest = today.peeks.filter(seen => seen.time == today.peeks.last()?.time)
-    if 0 < rows < latest.size {
-      for seen in latest[..rows - 1] { news_line(report.peek_line(today.book, seen), [seen]) }
-      return news_line(report.brief_line(latest[rows - 1..]), latest[rows - 1..])
-    }
-
-    for seen in today.peeks.last_items(rows) {
-      news_line(report.peek_line(today.book, seen), [seen])
-    }
+    (in_full, in_brief) = overheard.fit(today.peeks, rows)
+    for seen in in_full { news_line(overheard.peek_line(today.book, seen), [seen]) }
+    if not in_brief.is_empty() { news_line(overheard.brief_line(in_brief), in_brief) }
   })
 }
 

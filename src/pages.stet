@@ -9,6 +9,7 @@ import ./deal { Deal }
 import ./entries
 import ./hotel { clock_with_seconds, door_number, room_count }
 import ./look { run }
+import ./overheard
 import ./report { Report }
 import ./round { Visit }
 import ./shoes
@@ -25,7 +26,7 @@ pub fn managers_list(state: App) {
       section("Swaps", outcome.swaps.map(listed => listed.line(state.today.book)))
       section(
         "Complaints",
-        outcome.complaints.map(seen => report.peek_line(state.today.book, seen)),
+        outcome.complaints.map(seen => overheard.peek_line(state.today.book, seen)),
       )
     })
   })

@@ -1,8 +1,8 @@
 // The manager's list of swaps and complaints.
 import ./book { Book, Pair }
-import ./hotel { Room, Time, clock_face, clock_with_seconds, door_number, gong_time, room_count }
+import ./hotel { Room, Time, clock_with_seconds, gong_time, room_count }
 import ./morning { Morning }
-import ./peek { Peek, Reaction }
+import ./peek { Peek }
 
 // A guest who left in someone else's shoes.
 pub data Swap { wearer: Room, pair: Pair }
@@ -107,49 +107,8 @@ pub fn Report.race_line(self, done_at: Time, time_to_beat: Time) -> Text {
   "You were done at {yours}, and the head porter at {his}. You were {standing}."
 }
 
-pub fn guest_label(guest_book: Book, room: Room) -> Text {
-  "{guest_book.guests[room].name} ({door_number(room)})"
-}
-
 pub fn Swap.line(self, guest_book: Book) -> Text {
-  owner = guest_label(guest_book, @pair.owner)
+  owner = guest_book.guest_label(@pair.owner)
   style = guest_book.shoes(@pair).style
-  "{guest_label(guest_book, @wearer)} left in the {style.words} of {owner}."
-}
-
-// This is shown during play too, so it mustn't give away whose pair a guest has accepted.
-pub fn peek_line(guest_book: Book, seen: Peek) -> Text {
-  own = guest_book.guests[seen.room].clues.shoes().at_a_glance()
-  deed: Text = match seen.reaction {
-    :rings_desk => "rings the desk: \"My mat is empty!\""
-    :approves(_) => "nods at the {own}, and goes to dress."
-    :wears(_) => "walks off in the {own}."
-    :grumbles(_) => "grumbles: \"Mine are {own}.\""
-    :complains(pair) => "complains of a stranger's {guest_book.shoes(pair).at_a_glance()}."
-  }
-
-  "{clock_face(seen.time)} {guest_label(guest_book, seen.room)} {deed}"
-}
-
-table brief_deed(reaction: Reaction) -> Str {
-  :rings_desk   => "rings"
-  :approves(_)  => "nods"
-  :wears(_)     => "walks off"
-  :grumbles(_)  => "grumbles"
-  :complains(_) => "complains"
-}
-
-// For guests who looked out at the same time as the one on the line above.
-pub fn brief_line(peeks: [Peek]) -> Text {
-  "     Meanwhile, "
-    + peeks.map(seen => "{door_number(seen.room)} {brief_deed(seen.reaction)}").join(", ")
-    + "."
-}
-
-// What's overheard of a guest who accepts a pair is the same whichever pair that is.
-pub proof fn owner_is_not_overheard(guest_book: Book, seen: Peek, one: Pair, other: Pair) {
-  claim peek_line(guest_book, Peek { ..seen, reaction: :approves(one) })
-    == peek_line(guest_book, Peek { ..seen, reaction: :approves(other) })
-  claim peek_line(guest_book, Peek { ..seen, reaction: :wears(one) })
-    == peek_line(guest_book, Peek { ..seen, reaction: :wears(other) })
+  "{guest_book.guest_label(@wearer)} left in the {style.words} of {owner}."
 }

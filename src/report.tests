@@ -1,4 +1,5 @@
 import ./hotel { Direction, gong_time }
+import ./overheard
 import ./shifts { Shift }
 import ./whereabouts { Hand }
 
@@ -13,24 +14,8 @@ test "a swap is listed, and so is the complaint of the guest it leaves shoeless"
   expect first.line(today.book) == "Mr Larkspur (207) left in the bed slippers of Mrs Quill (104)."
 
   owners = outcome.complaints.filter(seen => seen.room == first.pair.owner)
-  expect owners.map(seen => peek_line(today.book, seen))
+  expect owners.map(seen => overheard.peek_line(today.book, seen))
     == ["7:00 Mrs Quill (104) complains of a stranger's size 8 dancing shoes."]
-}
-
-test "each reaction has its own words" {
-  guest_book = Morning.new(1).book
-  (own, other) = (Pair { owner: 3 }, Pair { owner: 9 })
-  (reaction, deed, in_brief) = each(
-    (Reaction.rings_desk, "rings the desk: \"My mat is empty!\"", "rings"),
-    (:approves(own), "nods at the size 10 bed slippers, and goes to dress.", "nods"),
-    (:wears(own), "walks off in the size 10 bed slippers.", "walks off"),
-    (:grumbles(other), "grumbles: \"Mine are size 10 bed slippers.\"", "grumbles"),
-    (:complains(other), "complains of a stranger's size 11 dancing shoes.", "complains"),
-  )
-  expect peek_line(guest_book, Peek { time: 60, room: 3, reaction })
-    == "5:15 Mrs Quill (104) {deed}"
-  expect brief_line([3, 9].map(room => Peek { time: 60, room, reaction }))
-    == "     Meanwhile, 104 {in_brief}, 110 {in_brief}."
 }
 
 test "the verdict follows the count, and only a spotless morning is praised" {

@@ -5,7 +5,7 @@ import ../book { Guest, Pair }
 import ../clues { Luggage, Remark, Trade }
 import ../hotel { Room, door_number, room_count }
 import ../look
-import ../report
+import ../overheard
 import ../shifts { Shift }
 import ../shoes { Mud, Shoes, Wear }
 import ../whereabouts { Place }
@@ -69,10 +69,12 @@ fn check_overheard(state: App, screen: Str, heard_before: Size) {
   rows = if has_roof(screen) { 3 } else { 2 }
   in_full = if state.deal.shift is :rush and said.size > rows { rows - 1 } else { said.size }
   for seen in said[..in_full] {
-    expect screen.contains(report.peek_line(state.today.book, seen))
+    expect screen.contains(overheard.peek_line(state.today.book, seen))
   }
 
-  if in_full < said.size { expect screen.contains(report.brief_line(said[in_full..])) }
+  if in_full < said.size {
+    expect screen.contains(overheard.brief_line(said[in_full..]))
+  }
 }
 
 test "the panels show what's within reach, its page of the book, and all that was just said" (

@@ -1,5 +1,6 @@
 // The manager's list, which takes the place of the corridors at the gong.
 import ../balance
+import ../overheard
 import ../report { Report }
 import ../shifts { Shift }
 import ./harness { Game, Inputs, end_key, keys_for, screen_after }
@@ -33,7 +34,7 @@ test "the screen has each line of the list once, in order" (
   listed = screen.lines().filter(line => line.contains("("))
   expect listed.map(line => "{line.replace("│", "").trim()}")
     == outcome.swaps.map(swapped => swapped.line(guest_book))
-      + outcome.complaints.map(seen => report.peek_line(guest_book, seen))
+      + outcome.complaints.map(seen => overheard.peek_line(guest_book, seen))
 }
 
 test "a pair that's put down on the gong counts" {
