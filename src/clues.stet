@@ -1,4 +1,4 @@
-// What's written about a guest, and what it says about their shoes.
+// The clues about a guest, and what each says about their shoes.
 import ./shoes { Mud, ShoeSize, Shoes, Style, Wear }
 
 pub table Luggage | words: Str      | style: Style {
@@ -79,7 +79,8 @@ pub table Remark | words: Str                 | mud: Mud {
   colliery       | "Toured the colliery"      | :coal
 }
 
-// The size is that of the shoe trees in the guest's luggage.
+// What's true of a guest, whether or not it's in the book: `Guest.has_remark` says whether their
+// remark was written. The size is that of the shoe trees in their luggage.
 pub data Clues { size: ShoeSize, luggage: Luggage, trade: Trade, remark: Remark }
 
 // The shoes that these clues describe.
