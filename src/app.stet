@@ -65,7 +65,7 @@ spec fn stayed_put(before: Morning, after: Morning) -> Bool {
   }
 }
 
-pub fn App.new(seed: u32, shift: Shift = :usual) -> App {
+pub fn App.new(seed: u32, shift: Shift) -> App {
   // The player gets the very morning that the head porter has won.
   claim result.today == result.deal.start
   claim result.deal.seed == seed and result.deal.shift == shift

@@ -32,7 +32,7 @@ fn App.misfit_for(self, room: Room) -> Pair {
 }
 
 test "a pair that's chalked for another room isn't ticked, even at its owner's door" {
-  var state = App.new(seed)
+  var state = App.new(seed, :usual)
   state.fetch(Pair { owner: first_riser })
   state.chalk_for(state.misfit_for(first_riser).owner)
   state.visit(first_riser, :left)
@@ -41,7 +41,7 @@ test "a pair that's chalked for another room isn't ticked, even at its owner's d
 }
 
 test "an unchalked pair is ticked only if the player put it there, and it has the guest's size" {
-  var state = App.new(seed)
+  var state = App.new(seed, :usual)
   expect state.mats_to_do() == 40
 
   room = each(0..room_count)
@@ -53,7 +53,7 @@ test "an unchalked pair is ticked only if the player put it there, and it has th
 }
 
 test "a grumble and a complaint both take the tick away" {
-  var state = App.new(seed)
+  var state = App.new(seed, :usual)
   (room, minutes) = each((first_riser, 15), (train_catcher, 25))
   state.fetch(state.misfit_for(room))
   state.visit(room, :left)
@@ -64,7 +64,7 @@ test "a grumble and a complaint both take the tick away" {
 }
 
 test "a pair that one guest rejected can be ticked at another's door" {
-  var state = App.new(seed)
+  var state = App.new(seed, :usual)
   pair = state.today.pairs.pair_at(:mat(first_riser)) else panic("a mat starts empty")
   state.wait_until(15)
   expect state.today.peeks.any(seen => seen.rejects(pair))
@@ -157,7 +157,7 @@ test "the game chooses a pair after a step or a trade, and leaves the choice alo
 }
 
 test "the game chooses afresh when a guest wears the chosen pair away, whatever is carried" {
-  var state = App.new(seed)
+  var state = App.new(seed, :usual)
   for hand in Hand.all.first_items(each(0..=2)) {
     state.walk(:right)
     state.use_hand(hand)

@@ -73,7 +73,7 @@ fn Porter.do_nearest_job(edit self) -> Bool {
 
 // He drops everything for an early riser whose call is within `foresight` minutes.
 fn play(seed: Int, foresight: Int?) -> Porter {
-  var porter = Porter { today: Morning.new(seed) }
+  var porter = Porter { today: Morning.new(seed, :usual) }
   while not porter.today.is_over() {
     urgent = porter.today.book.calls().first_where(((room, call)) => {
       foresight is some(minutes)

@@ -88,7 +88,7 @@ spec fn Morning.follows_from(self, left: [Place], since: Time) -> Bool {
   }
 }
 
-pub fn Morning.new(seed: i128, shift: Shift = :usual) -> Morning {
+pub fn Morning.new(seed: i128, shift: Shift) -> Morning {
   claim result.pairs.is_muddled()
   claim result.now == 0 and result.peeks.is_empty()
   claim result.book.has_remarks_for(shift)

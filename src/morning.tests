@@ -6,10 +6,10 @@ fn reactions(today: Morning, room: Room) -> List<Reaction> {
 }
 
 test "steps and stairs take time, but walls and empty gestures don't" {
-  var today = Morning.new(1)
+  var today = Morning.new(1, :usual)
   today.walk(:down)
   today.use_hand(:left)
-  expect today == Morning.new(1)
+  expect today == Morning.new(1, :usual)
 
   today.walk(:up)
   today.walk(:right)
@@ -22,7 +22,7 @@ test "steps and stairs take time, but walls and empty gestures don't" {
 }
 
 test "with both hands full, picking a pair up puts another down" {
-  var today = Morning.new(1)
+  var today = Morning.new(1, :usual)
   start = today.pairs
   for hand in [Hand.left, Hand.right, Hand.left] {
     today.walk(:right)
@@ -35,7 +35,7 @@ test "with both hands full, picking a pair up puts another down" {
 }
 
 test "an early riser rings every time that the mat is empty" {
-  var today = Morning.new(1)
+  var today = Morning.new(1, :usual)
   (room, call) = today.book.calls()[0]
   go(edit today, room)
   today.use_hand(:left)
@@ -50,7 +50,7 @@ test "an early riser rings every time that the mat is empty" {
 }
 
 test "an early riser wears a plausible pair away, and doesn't look out again" {
-  var today = Morning.new(1)
+  var today = Morning.new(1, :usual)
   (room, _) = today.book.calls()[0]
   pair = each(Pair { owner: room }, lookalike(today.book, room) else panic("no lookalike"))
   deliver(edit today, pair, room)
@@ -60,7 +60,7 @@ test "an early riser wears a plausible pair away, and doesn't look out again" {
 }
 
 test "a lookalike can be taken back while its admirer dresses" {
-  var today = Morning.new(1)
+  var today = Morning.new(1, :usual)
   (room, call) = today.book.calls()[2]
   own = Pair { owner: room }
   planted = lookalike(today.book, room) else panic("no lookalike")
@@ -85,7 +85,7 @@ test "everyone has looked out by the gong, and nothing happens after it" (seed: 
 
 test "every third early riser usually starts with a plausible pair" {
   rank = each(2, 5, 8, 11)
-  mornings = List.filled_by(100, seed => Morning.new(seed))
+  mornings = List.filled_by(100, seed => Morning.new(seed, :usual))
   tempted = mornings.count(today => {
     (room, _) = today.book.calls()[rank]
     today.pairs.pair_at(:mat(room)) is some(pair) and today.book.accepts(room, pair)
@@ -95,7 +95,7 @@ test "every third early riser usually starts with a plausible pair" {
 }
 
 test "he's done when his last use of a hand that moved a pair ends" {
-  var today = Morning.new(1)
+  var today = Morning.new(1, :usual)
   today.walk(:right)
   today.use_hand(:left)
   expect today.done_at == 2

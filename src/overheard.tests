@@ -1,7 +1,7 @@
 import ./morning { Morning }
 
 test "each reaction has its own words" {
-  guest_book = Morning.new(1).book
+  guest_book = Morning.new(1, :usual).book
   (own, other) = (Pair { owner: 3 }, Pair { owner: 9 })
   (reaction, deed, in_brief) = each(
     (Reaction.rings_desk, "rings the desk: \"My mat is empty!\"", "rings"),

@@ -4,7 +4,7 @@ import ./shifts { Shift }
 import ./whereabouts { Hand }
 
 test "a swap is listed, and so is the complaint of the guest it leaves shoeless" {
-  var today = Morning.new(1)
+  var today = Morning.new(1, :usual)
   today.wait(gong_time)
   outcome = Report.new(today)
   expect outcome.tally() == "6 swaps, 84 complaints" and outcome.in_own_shoes == 0

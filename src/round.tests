@@ -16,17 +16,17 @@ fn noted_round(start: Morning, stops: [(Room, Hand?)]) -> List<Visit> {
 }
 
 test "a spotless round wins its own morning, and no other" {
-  visits = noted_round(Morning.new(1), balance.winning_round(1))
-  expect wins(visits, Morning.new(1)) and not wins(visits, Morning.new(2))
+  visits = noted_round(Morning.new(1, :usual), balance.winning_round(1))
+  expect wins(visits, Morning.new(1, :usual)) and not wins(visits, Morning.new(2, :usual))
 }
 
 test "a round that stops short doesn't win" {
-  visits = noted_round(Morning.new(1), balance.winning_round(1))
-  expect not wins(visits.first_items(each(0, visits.size - 1)), Morning.new(1))
+  visits = noted_round(Morning.new(1, :usual), balance.winning_round(1))
+  expect not wins(visits.first_items(each(0, visits.size - 1)), Morning.new(1, :usual))
 }
 
 test "a round doesn't win if it says anything that doesn't happen" {
-  var visits = noted_round(Morning.new(1), balance.winning_round(1))
+  var visits = noted_round(Morning.new(1, :usual), balance.winning_round(1))
   at = each(0, 20, visits.size - 1)
   visit = visits[at]
   other = Pair { owner: each(0, 39) }
@@ -37,5 +37,5 @@ test "a round doesn't win if it says anything that doesn't happen" {
     Visit { ..visit, leaves: other },
     Visit { ..visit, takes: other },
   )
-  expect wins(visits, Morning.new(1)) == (visits[at] == visit)
+  expect wins(visits, Morning.new(1, :usual)) == (visits[at] == visit)
 }
