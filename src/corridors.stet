@@ -7,7 +7,7 @@ import ./book { guests_per_page }
 import ./cutaway
 import ./entries
 import ./hotel { clock_face, clock_with_seconds, door_number, gong_time }
-import ./look { run }
+import ./look { run, screen_columns }
 import ./morning { Morning }
 import ./overheard
 import ./peek { Peek }
@@ -29,9 +29,10 @@ pub fn show(state: App, rows: Size) {
 }
 
 fn heading(title: Str) {
-  rule = "─".repeat(76 - title.char_count())
+  lead = "── "
+  rule = "─".repeat(screen_columns - "{lead}{title} ".char_count())
   ui.styled_text(
-    [run("── ", look.faint), run(title, look.strong), run(" {rule}", look.faint)],
+    [run(lead, look.faint), run(title, look.strong), run(" {rule}", look.faint)],
     wraps: false,
   )
 }

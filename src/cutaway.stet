@@ -4,11 +4,10 @@ import ./app { App }
 import ./hotel {
   Room, Spot, corridor_length, door_number, floor_count, gong_time, ticks_per_minute,
 }
-import ./look
+import ./look { screen_columns }
 import ./morning { Morning }
 import ./whereabouts { Hand }
 
-const width = 80
 const room_width = 7
 const stairs_width = 3
 const warning_ticks = 10 * ticks_per_minute
@@ -44,8 +43,8 @@ pub fn draw(edit frame: Frame, state: App, is_tall: Bool) {
   for floor in 0..floor_count {
     bottom = height(is_tall) - 1 - floor * storey
     top = bottom - storey + 1
-    for row in top..bottom { frame.put(0, row, " ".repeat(width), wall) }
-    frame.put(0, bottom, " ".repeat(width), carpet)
+    for row in top..bottom { frame.put(0, row, " ".repeat(screen_columns), wall) }
+    frame.put(0, bottom, " ".repeat(screen_columns), carpet)
 
     var left = 0
     for position in 0..corridor_length {
@@ -69,8 +68,9 @@ pub fn draw(edit frame: Frame, state: App, is_tall: Bool) {
 }
 
 fn draw_roof(edit frame: Frame) {
-  frame.put(0, 0, "▄▄▄█▄▄▄▄▄▄▄▄█▄▄▄".repeat(5), Style { color: :numbered(60) })
-  frame.put(28, 0, " G R A N D   H O T E L ", lit_door)
+  (tiles, sign) = ("▄▄▄█▄▄▄▄▄▄▄▄█▄▄▄", " G R A N D   H O T E L ")
+  frame.put(0, 0, tiles.repeat(screen_columns / tiles.char_count()), Style { color: :numbered(60) })
+  frame.put((screen_columns - sign.size) / 2, 0, sign, lit_door)
 }
 
 fn draw_porter(edit frame: Frame, column: Int, bottom: Size) {

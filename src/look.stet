@@ -1,6 +1,8 @@
-// The colors and symbols that the screens share.
+// The width, colors and symbols that the screens share.
 import extra/tui { Color, Run, Style }
 import ./shoes
+
+pub const screen_columns = 80
 
 pub const plain = Style {}
 pub const strong = Style { bold: true }

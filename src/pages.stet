@@ -68,11 +68,9 @@ pub fn whole_book(state: App) {
   guest_book = state.today.book
   rooms = guest_book.calls().map(((room, _)) => room)
     + guest_book.rooms_where(guest => guest.call is none)
-  ui.label("Sz Room Guest         Up    Luggage        Trade       Remarks", style: look.brass)
+  ui.label(entries.heading(), style: look.brass)
   ui.scroll_list("book", rooms.size, line => {
-    room = rooms[line]
-    size: List<Run> = [run("{guest_book.guests[room].clues.size} ".pad_start(3), look.strong)]
-    ui.styled_text(size + entries.entry(state, room), wraps: false)
+    ui.styled_text(entries.entry_with_size(state, rooms[line]), wraps: false)
   })
 }
 

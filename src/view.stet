@@ -6,11 +6,10 @@ import ./book { guests_per_page }
 import ./controls { hand_key, walking_keys }
 import ./corridors
 import ./hotel { Direction }
-import ./look { run }
+import ./look { run, screen_columns }
 import ./pages
 import ./whereabouts { Hand }
 
-const screen_columns = 80
 const min_rows = 24
 
 // This runs several times for each key, so it changes the state only inside a handler.
