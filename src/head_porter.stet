@@ -4,23 +4,26 @@
 // taking the pairs home in the order that they're needed, and makes the visit that turns out best.
 // He never waits, since a pair can't be home too soon.
 import ./book { Book, Pair }
-import ./hotel { Room, Spot, Time, corridor_length, door_spot, floor_count, gong_time, room_count }
+import ./hotel {
+  Room, Spot, Time, corridor_length, door_spot, floor_count, gong_time, hand_ticks, room_count,
+}
 import ./morning { Morning }
 import ./peek
 import ./round { Visit }
 import ./whereabouts { Hand }
 
-// How long it takes from each spot to each door.
+// How long it takes from each spot to each door. It's worked out when the game is built, since he
+// imagines many thousands of walks for one round.
 const walking_ticks = measure_walks()
 
-fn measure_walks() -> [[[u8; room_count]; corridor_length]; floor_count] {
-  var ticks = [[[u8(0); room_count]; corridor_length]; floor_count]
+fn measure_walks() -> [[[Time; room_count]; corridor_length]; floor_count] {
+  var ticks = [[[Time(0); room_count]; corridor_length]; floor_count]
   for floor in 0..floor_count {
     for position in 0..corridor_length {
       for room in 0..room_count {
         route = Spot { floor, position }.route_to(room)
         ticks[floor][position][room] =
-          u8.of(route.sum(direction => direction.ticks)) else panic("a walk takes over an hour")
+          Time.of(route.sum(direction => direction.ticks)) else panic("a walk takes all morning")
       }
     }
   }
@@ -59,7 +62,7 @@ fn needs(guest_book: Book) -> Needs {
 fn Sketch.is_home(self, room: Room) -> Bool { @mats[room] == Pair { owner: room } }
 
 fn Sketch.visit(edit self, need: Need, hand: Hand) {
-  @now = add_ticks(@now, walking_ticks[@porter.floor][@porter.position][need.room] + Size(1))
+  @now = add_ticks(@now, walking_ticks[@porter.floor][@porter.position][need.room] + hand_ticks)
   @porter = door_spot(need.room)
   if @mats[need.room] is none { @note_deadline(need.any_pair_by) }
   swap(edit @hands[Int(hand)], edit @mats[need.room])
@@ -70,6 +73,8 @@ fn Sketch.note_deadline(edit self, deadline: Time) {
   if @now > deadline { @lateness = add_ticks(@lateness, @now - deadline) }
 }
 
+// A sketch's clock doesn't stop at the gong, so nothing proves that its sums stay in range, and
+// main allows only explicit panics.
 fn add_ticks(total: Size, more: Size) -> Size {
   Size.of(total + more) else panic("a round of forty doors took an age")
 }

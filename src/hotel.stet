@@ -13,6 +13,9 @@ const staircases: [Position; 3] = [0, stairs_spacing, 2 * stairs_spacing]
 pub const ticks_per_minute = 4
 pub const gong_time = 120 * ticks_per_minute
 
+// How long the use of a hand takes. `Direction` has the times for walking.
+pub const hand_ticks = 1
+
 pub type Time = Int where 0 <= it <= gong_time
 pub type Room = Int where 0 <= it < room_count
 pub type Floor = Int where 0 <= it < floor_count

@@ -1,7 +1,7 @@
 // One morning, from five o'clock to the gong. Time passes only when the porter does something.
 import random { Rng }
 import ./book { Book, Pair }
-import ./hotel { Direction, Room, Spot, Time, gong_time, room_count }
+import ./hotel { Direction, Room, Spot, Time, gong_time, hand_ticks, room_count }
 import ./peek { Peek }
 import ./shifts { Shift }
 import ./whereabouts { Hand, Place, Whereabouts }
@@ -190,7 +190,7 @@ pub fn Morning.use_hand(edit self, hand: Hand) {
   }
 
   @pairs.exchange(:hand(hand), :mat(room))
-  @wait(1)
+  @wait(hand_ticks)
   @done_at = @now
 }
 
