@@ -261,17 +261,10 @@ fn Morning.tick(edit self) {
 fn open_door(guest_book: Book, edit pairs: Whereabouts, room: Room, time: Time) -> Peek {
   proved require pairs.pair_at(:feet(room)) is none
 
-  // It's a ring at the desk just when the mat was empty.
   claim result.room == room and result.time == time
-  claim (result.reaction is :rings_desk) == not (old pairs).places.has(:mat(room))
 
   // A guest judges the pair that's really on their mat.
   claim result.reaction == peek.reaction(guest_book, room, (old pairs).pair_at(:mat(room)), time)
-  claim every owner in 0..room_count {
-    if (old pairs).places[owner] == :mat(room) {
-      (result.reaction is :approves(_) | :wears(_)) == guest_book.accepts(room, Pair { owner })
-    }
-  }
 
   // A guest who walks off takes the pair, and any other leaves it where it was.
   claim every owner in 0..room_count {

@@ -36,7 +36,6 @@ pub data Shoes { size: ShoeSize, style: Style, mud: Mud, wear: Wear }
 // Whether a guest who owns `own` would take this pair for theirs.
 pub fn Shoes.passes_for(self, own: Shoes) -> Bool {
   claim result == (@size == own.size and @style == own.style)
-  claim if self == own { result }
 
   @size == own.size and @style == own.style
 }
