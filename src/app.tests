@@ -1,11 +1,12 @@
 import codec
 import sha256
 import ./errands
+import ./samples { Minutes, room_at }
 
 // In this morning, room 305 peeks at 5:15 and 5:25, and room 110 at 5:25, dressed for a train.
 const seed = 1
-const first_riser: Room = 24
-const train_catcher: Room = 9
+const first_riser = room_at(305)
+const train_catcher = room_at(110)
 
 fn App.visit(edit self, room: Room, hand: Hand) {
   for direction in @today.porter.route_to(room) { @walk(direction) }
@@ -76,7 +77,6 @@ test "a pair that one guest rejected can be ticked at another's door" {
 
 type Move = walk(Direction) | use_hand(Hand) | wait | look | chalk(Line)
 type Moves = List<Move> where it.size <= 60
-type Minutes = Int where 0 <= it < 120
 
 const moves_that_may_take_time: List<Move> = [
   :walk(:left),
@@ -164,13 +164,14 @@ test "the game chooses afresh when a guest wears the chosen pair away, whatever 
     if each(false, true) { state.chalk(0) }
   }
 
-  // Room 404 leaves at 5:59 in the pair that's there from the start.
-  for direction in state.today.porter.route_to(33) { state.walk(direction) }
+  // This guest leaves at 5:59 in the pair that's there from the start.
+  room = room_at(404)
+  for direction in state.today.porter.route_to(room) { state.walk(direction) }
   state.wait_until(58)
   state.check_choices()
-  expect state.today.next_peek(33) is not none
+  expect state.today.next_peek(room) is not none
   state.wait_a_minute()
-  expect state.today.next_peek(33) is none
+  expect state.today.next_peek(room) is none
 }
 
 fn Morning.as_text(self) -> Text {

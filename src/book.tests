@@ -1,10 +1,7 @@
-fn book_for(seed: u32, shift: Shift = :usual) -> Book {
-  var rng = random.new(seed)
-  Book.new(shift, edit rng)
-}
+import ./samples { book_for, pair_of, timetable }
 
 test "a seed always gives the same book, and another seed another" {
-  expect book_for(1) == book_for(1) and book_for(1) != book_for(2)
+  expect book_for(1, :usual) == book_for(1, :usual) and book_for(1, :usual) != book_for(2, :usual)
 }
 
 test "each trait has the four wordings that dealing relies on" {
@@ -31,25 +28,6 @@ test "every page has five guests, and some would wear each other's shoes" (
   }
 }
 
-test "twelve guests rise early, in order, and six of them have trains" (seed: u32) {
-  calls = book_for(seed).calls().map(((_, call)) => call)
-  expect calls.size == 12 and calls.count(call => call.has_train) == 6
-  expect calls.map(call => call.time).is_sorted()
-}
-
-test "they rise from 5:15 to 6:38, and every second one has a train" (seed: u32) {
-  calls = book_for(seed).calls().map(((_, call)) => call)
-  expect hotel.clock_face(calls[0].time) == "5:15" and hotel.clock_face(calls[11].time) == "6:38"
-  for rank, call in calls { expect call.has_train == (rank % 2 == 1) }
-}
-
-// The early calls, with a star for a train.
-fn timetable(book: Book) -> Text {
-  book.calls()
-    .map(((_, call)) => "{hotel.clock_face(call.time)}{if call.has_train { "*" } else { "" }}")
-    .join(" ")
-}
-
 test "each shift has its own times and trains" (seed: u32) {
   expect timetable(book_for(seed, :quiet)) == "5:45 6:00 6:15 6:30"
   expect timetable(book_for(seed, :usual))
@@ -71,13 +49,13 @@ test "on the rush shift the twelve with trains have no remark, and everyone else
 
 test "a guess is needed between two guests with no remark, and not if one of them has one" {
   // Room 310 has no remark, and 208 has. Both wear size 11 slippers, scuffed by kneeling.
-  expect book_for(1, :rush).differ_only_in_mud(29, 17) and not book_for(1, :rush).needs_a_guess()
+  expect book_for(1, :rush).differ_only_in_mud(310, 208) and not book_for(1, :rush).needs_a_guess()
 
   // Rooms 301 and 409 both have trains, and size 7 slippers that are scuffed by kneeling.
-  expect book_for(7, :rush).differ_only_in_mud(20, 38) and book_for(7, :rush).needs_a_guess()
+  expect book_for(7, :rush).differ_only_in_mud(301, 409) and book_for(7, :rush).needs_a_guess()
 }
 
-fn Book.differ_only_in_mud(self, one: Room, other: Room) -> Bool {
-  (ours, theirs) = (@shoes(Pair { owner: one }), @shoes(Pair { owner: other }))
+fn Book.differ_only_in_mud(self, door: Int, other_door: Int) -> Bool {
+  (ours, theirs) = (@shoes(pair_of(door)), @shoes(pair_of(other_door)))
   ours != theirs and Shoes { ..ours, mud: theirs.mud } == theirs
 }

@@ -1,5 +1,5 @@
-import ./book
 import ./report { Report }
+import ./samples { timetable }
 
 // Makes only the moves, and takes nothing else that the round says on trust.
 fn Deal.outcome(self) -> Report {
@@ -17,8 +17,6 @@ test "the head porter sends all forty guests off in their own shoes" (seed: u32,
   expect Deal.new(seed, shift).outcome() == Report { in_own_shoes: 40, swaps: [], complaints: [] }
 }
 
-fn timetable(today: Morning) -> List<book.EarlyCall> { today.book.calls().map(((_, call)) => call) }
-
 // Why the first morning that's dealt for a number may be turned down.
 type Flaw = needs_a_guess | has_no_round
 
@@ -31,7 +29,7 @@ test "a morning with either flaw is dealt differently, with the same times and t
     if dealt.start == first { continue }
 
     flaws.add(if first.book.needs_a_guess() { :needs_a_guess } else { :has_no_round })
-    expect timetable(dealt.start) == timetable(first)
+    expect timetable(dealt.start.book) == timetable(first.book)
     expect dealt.outcome() == Report { in_own_shoes: 40, swaps: [], complaints: [] }
     expect dealt == Deal.new(dealt.seed, :rush)
     expect deals.count(other => other.start == dealt.start) == 1

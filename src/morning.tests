@@ -1,5 +1,6 @@
 import ./errands { deliver, go }
 import ./peek { Reaction }
+import ./samples { room_at }
 
 fn reactions(today: Morning, room: Room) -> List<Reaction> {
   today.peeks.filter(seen => seen.room == room).map(seen => seen.reaction)
@@ -14,7 +15,7 @@ test "steps and stairs take time, but walls and empty gestures don't" {
   today.walk(:up)
   today.walk(:right)
   today.use_hand(:left)
-  expect today.now == 4 and today.porter.room() == 15
+  expect today.now == 4 and today.porter.room() == room_at(206)
 
   today.use_hand(:right)
   today.walk(:up)
@@ -29,9 +30,9 @@ test "with both hands full, picking a pair up puts another down" {
     today.use_hand(hand)
   }
 
-  expect today.pairs.pair_at(:hand(:left)) == start.pair_at(:mat(7))
-  expect today.pairs.pair_at(:hand(:right)) == start.pair_at(:mat(6))
-  expect today.pairs.pair_at(:mat(7)) == start.pair_at(:mat(5))
+  expect today.pairs.pair_at(:hand(:left)) == start.pair_at(:mat(room_at(108)))
+  expect today.pairs.pair_at(:hand(:right)) == start.pair_at(:mat(room_at(107)))
+  expect today.pairs.pair_at(:mat(room_at(108))) == start.pair_at(:mat(room_at(106)))
 }
 
 test "an early riser rings every time that the mat is empty" {

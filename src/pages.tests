@@ -1,11 +1,14 @@
+// The pieces of the head porter's round. Whole pages are tested in screens/.
+import ./samples { pair_of, room_at }
+
 test "a line of the round gives the clock, the door, the keys and the pairs" {
   visit = Visit {
     route: [:right],
     hand: :left,
-    room: 5,
+    room: room_at(106),
     time: 2,
     leaves: none,
-    takes: Pair { owner: 20 },
+    takes: pair_of(301),
   }
 
   expect visit_line(visit).map(piece => piece.text).join("")

@@ -1,14 +1,9 @@
-import random
 import ./book { EarlyCall }
 import ./hotel { clock_face }
-
-fn sample_book() -> Book {
-  var rng = random.new(1)
-  Book.new(:usual, edit rng)
-}
+import ./samples { book_for }
 
 fn peek_times(call: EarlyCall?) -> Text {
-  guest = Guest { ..sample_book().guests[0], call }
+  guest = Guest { ..book_for(1, :usual).guests[0], call }
   var now: Time = 0, times = List<Text>()
   while now < gong_time {
     now = next_time(guest, now)
@@ -28,7 +23,7 @@ expect peek_times(EarlyCall { time: 80 * ticks_per_minute, has_train: false })
   == "6:20 6:30 6:40 6:50 7:00"
 
 test "a guest with a train acts at the first peek, and any other at the second" {
-  guest_book = sample_book()
+  guest_book = book_for(1, :usual)
   for (room, call) in guest_book.calls() {
     own = Pair { owner: room }
     size = guest_book.shoes(own).size

@@ -1,5 +1,6 @@
 import ./hotel { Direction, gong_time }
 import ./overheard
+import ./samples { pair_of, room_at }
 import ./shifts { Shift }
 import ./whereabouts { Hand }
 
@@ -28,7 +29,8 @@ test "the verdict follows the count, and only a spotless morning is praised" {
   )
   in_own_shoes = each(fewest..=most)
   rings = each(0, 1, 100)
-  complaints = List.filled(rings, Peek { time: gong_time, room: 0, reaction: :rings_desk })
+  complaints =
+    List.filled(rings, Peek { time: gong_time, room: room_at(101), reaction: :rings_desk })
   outcome = Report { in_own_shoes, swaps: [], complaints }
   expect outcome.verdict()
     .contains(if in_own_shoes == 40 and rings == 0 { "Splendid" } else { words })
@@ -123,10 +125,14 @@ test "whatever the porter does, the list matches a plain reading of the rules" (
 test "one swap or one complaint is enough to spoil a morning" {
   clean = Report { in_own_shoes: 40, swaps: [], complaints: [] }
   expect clean.is_spotless()
-  expect not Report { ..clean, swaps: [Swap { wearer: 0, pair: Pair { owner: 1 } }] }.is_spotless()
   expect not Report {
     ..clean,
-    complaints: [Peek { time: 60, room: 0, reaction: :rings_desk }],
+    swaps: [Swap { wearer: room_at(101), pair: pair_of(102) }],
+  }.is_spotless()
+
+  expect not Report {
+    ..clean,
+    complaints: [Peek { time: 60, room: room_at(101), reaction: :rings_desk }],
   }.is_spotless()
 }
 
@@ -137,6 +143,10 @@ test "times are compared to the second, and only after a spotless morning" {
   expect clean.race_line(done_at, 341)
     == "You were done at {clock}, and the head porter at 6:25:15. You were {standing}."
 
-  rung = Report { ..clean, complaints: [Peek { time: 60, room: 0, reaction: :rings_desk }] }
+  rung = Report {
+    ..clean,
+    complaints: [Peek { time: 60, room: room_at(101), reaction: :rings_desk }],
+  }
+
   expect rung.race_line(done_at, 341) == "Press p to see how it could have been done."
 }

@@ -1,4 +1,5 @@
 import ./balance
+import ./samples { pair_of }
 
 // The visits of the porter in balance.tests, noted down as he makes them.
 fn noted_round(start: Morning, stops: [(Room, Hand?)]) -> List<Visit> {
@@ -29,7 +30,7 @@ test "a round doesn't win if it says anything that doesn't happen" {
   var visits = noted_round(Morning.new(1, :usual), balance.winning_round(1))
   at = each(0, 20, visits.size - 1)
   visit = visits[at]
-  other = Pair { owner: each(0, 39) }
+  other = pair_of(each(101, 410))
   visits[at] = each(
     Visit { ..visit, time: visit.time + 1 },
     Visit { ..visit, room: (visit.room + 1) % 40 },

@@ -3,7 +3,8 @@ import ./book { Pair }
 import ./deal { Deal }
 import ./errands
 import ./hotel { door_number }
-import ./screens/harness { Game, Inputs, Minutes, end_key, keys_for, screen_after, small }
+import ./samples { Minutes, pair_of }
+import ./screens/harness { Game, Inputs, end_key, keys_for, screen_after, small }
 import ./screens/reading { has_a_remark }
 import ./shifts { Shift }
 
@@ -149,8 +150,7 @@ test "no screen gives a swap away before the gong" {
   set_time_limit(120s)
 
   // The first of these guests goes back in to dress, and the second has a train.
-  (own, lookalike) =
-    each((Pair { owner: 34 }, Pair { owner: 1 }), (Pair { owner: 20 }, Pair { owner: 11 }))
+  (own, lookalike) = each((pair_of(405), pair_of(102)), (pair_of(301), pair_of(202)))
   var right = game_after_leaving(own, lookalike, false)
   var wrong = game_after_leaving(own, lookalike, true)
   while not right.state.today.is_over() {

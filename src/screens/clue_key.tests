@@ -2,8 +2,9 @@
 import ../book
 import ../clues { Clues, Luggage, Remark, Trade }
 import ../hotel { Room, door_number }
+import ../samples { Minutes }
 import ../shifts { Shift }
-import ./harness { Game, Inputs, Minutes, keys_for, screen_after }
+import ./harness { Game, Inputs, keys_for, screen_after }
 import ./reading { evenly_spaced, no_remark, shows_pair }
 
 data Meaning { clue: Text, stands_for: Text }

@@ -6,11 +6,12 @@ import ../clues { Luggage, Remark, Trade }
 import ../hotel { Room, door_number, room_count }
 import ../look
 import ../overheard
+import ../samples { Minutes, room_at }
 import ../shifts { Shift }
 import ../shoes { Mud, Shoes, Wear }
 import ../whereabouts { Place }
 import ./guest_model { expected_remark, has_left, next_early_peek }
-import ./harness { Game, Inputs, Minutes, screen_after }
+import ./harness { Game, Inputs, screen_after }
 import ./reading { has_roof, lines_under, no_remark, shows_pair }
 
 fn expected_place_line(state: App, title: Str, place: Place) -> Text {
@@ -117,7 +118,7 @@ test "a step into rush morning 7, which is dealt differently, shows its pair and
 
 test "a ring at the desk is counted at the top, and a grumble isn't" {
   var game = Game.new()
-  _ = game.go(24)
+  _ = game.go(room_at(305))
   (keys, count, heard) =
     each(("z", "1 complaint", "rings the desk"), ("", "0 complaints", "grumbles"))
   screen = game.press(keys + ".".repeat(15))
@@ -203,7 +204,7 @@ test "a pair stays chosen until a guest walks off in it" {
   expect shows_pair(waiting, "▶ On the mat ▞▞ size 11 dancing shoes")
 
   gone = game.press(".")
-  expect has_left(game.state.today, 0) and gone.contains("On the mat nothing")
+  expect has_left(game.state.today, room_at(101)) and gone.contains("On the mat nothing")
   expect shows_pair(gone, "▶ Left hand  ∩∩ size 7 bed slippers")
   expect gone.contains("everyone with size 7 shoe trees")
 }
@@ -291,7 +292,7 @@ test "a guest who rejects a ticked pair is up next again" {
   // Room 305 peeks at 5:15, and wants size 6 boots. These are size 6 sports shoes.
   var game = Game.new()
   _ = game.press("llllz")
-  _ = game.go(24)
+  _ = game.go(room_at(305))
   ticked = game.press("z")
   expect ticked.contains("39 mats to do") and not ticked.contains("305, size 6")
 

@@ -4,9 +4,10 @@ import extra/tui
 import ../hotel { Room, door_number, room_count }
 import ../look
 import ../morning { Morning }
+import ../samples { Minutes, room_at }
 import ../shifts { Shift }
 import ./guest_model { has_left, next_early_peek }
-import ./harness { Game, Inputs, Minutes, keys_for, screen_after }
+import ./harness { Game, Inputs, keys_for, screen_after }
 import ./reading { has_roof }
 
 // A room's five columns in the hotel, this many rows above its mat.
@@ -82,8 +83,8 @@ test "without color, every door says what its guest is doing, and whether chalk 
 test "a guest who has left can be told from a sleeper whose mat is empty, without color" {
   // The porter takes the pair from 106, and 404 leaves for a train at 5:59.
   screen = screen_after("lz" + ".".repeat(60))
-  expect drawn_mat(screen, 5) == drawn_mat(screen, 33)
-  expect drawn_door(screen, 5) == " 106 " and drawn_door(screen, 33) == " 404-"
+  expect drawn_mat(screen, room_at(106)) == drawn_mat(screen, room_at(404))
+  expect drawn_door(screen, room_at(106)) == " 106 " and drawn_door(screen, room_at(404)) == " 404-"
 }
 
 test "on the quiet shift, four doors show z, and nothing is overheard until 5:45" {

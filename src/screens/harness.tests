@@ -5,6 +5,7 @@ import extra/tui
 import ../app { App }
 import ../controls { walking_keys }
 import ../hotel { Room }
+import ../samples { Minutes }
 import ../shifts { Shift }
 import ../view
 
@@ -20,8 +21,6 @@ pub data Game { state: App, session: ui.Session }
 pub fn Game.new(seed: u32 = 1, shift: Shift = :usual, size: (Int, Int) = (80, 24)) -> Game {
   Game { state: App.new(seed, shift), session: ui.Session.new(size) }
 }
-
-pub type Minutes = Int where 0 <= it < 120
 
 // A game that's this far into the morning, so that a few inputs can reach any time of it.
 pub fn Game.at(seed: u32, shift: Shift, minutes: Minutes, is_tall: Bool) -> Game {
