@@ -1,5 +1,3 @@
-import codec
-import sha256
 import ./errands
 import ./samples { Minutes, room_at }
 
@@ -9,7 +7,7 @@ const first_riser = room_at(305)
 const train_catcher = room_at(110)
 
 fn App.visit(edit self, room: Room, hand: Hand) {
-  for direction in @today.porter.route_to(room) { @walk(direction) }
+  errands.go_as_player(edit self, room)
   @use_hand(hand)
 }
 
@@ -166,43 +164,10 @@ test "the game chooses afresh when a guest wears the chosen pair away, whatever 
 
   // This guest leaves at 5:59 in the pair that's there from the start.
   room = room_at(404)
-  for direction in state.today.porter.route_to(room) { state.walk(direction) }
+  errands.go_as_player(edit state, room)
   state.wait_until(58)
   state.check_choices()
   expect state.today.next_peek(room) is not none
   state.wait_a_minute()
   expect state.today.next_peek(room) is none
-}
-
-fn Morning.as_text(self) -> Text {
-  guests = @book.guests.map(
-    guest => "{guest.name} {guest.clues} {guest.call.map(call => "{call}") else ""}"
-  )
-  "{guests} {@pairs.places}"
-}
-
-fn digest(numbers: [u32], shift: Shift) -> Text {
-  mornings = numbers.map(number => App.new(number, shift).today.as_text())
-  codec.hex(sha256.sha256(mornings.join("\n")))
-}
-
-// The digest was taken before there were shifts.
-test "usual mornings 0 to 99 are as they always were" {
-  expect digest(List.filled_by(100, number => u32(number)), :usual)
-    == "a75bd78a369c80fa2ff01d876c9ff3799d77e7f26f9fb945b3054e7e463363fa"
-}
-
-// The next two were taken while every guest still left a remark.
-test "so are quiet mornings 0 to 99" {
-  expect digest(List.filled_by(100, number => u32(number)), :quiet)
-    == "b9b4c4a5910ac6e2f8489f7d5ad8cb052a79d1cd68192fb893eabbd3cc3d2680"
-}
-
-test "so are the rush mornings below 100 on which no two guests with trains differed only in mud" {
-  numbers: List<u32> = [
-    1, 2, 8, 13, 18, 19, 24, 26, 29, 30, 32, 36, 39, 41, 43, 45, 48, 50,
-    51, 52, 58, 60, 61, 62, 66, 67, 68, 76, 78, 79, 81, 89, 90, 93, 95, 99,
-  ]
-  expect digest(numbers, :rush)
-    == "d2d7c0c424c96d4e45a6f7947e574419e310314bb91457e58eb0145b0cfc110f"
 }

@@ -1,4 +1,4 @@
-// Plays whole mornings, to check that the clock is tight but fair.
+// Plays whole mornings on the usual shift, to check that the clock is tight but fair.
 import ./book { Pair }
 import ./errands { go }
 import ./hotel { Room, gong_time, room_count, ticks_per_minute }
@@ -107,14 +107,14 @@ test "a porter who thinks ten minutes ahead has a spotless morning" {
   expect spotless_of_a_hundred(10) == 100
 }
 
-test "a porter who ignores the early risers hardly ever does" {
+test "a porter who ignores the early risers hardly ever has a spotless morning" {
   expect spotless_of_a_hundred(none) <= 5
 }
 
-// The mornings that the game picks from when it's given no seed.
-type UsualSeed = Int where 0 <= it < 100_000
+// The numbers that the game picks from when it's given no seed.
+type RandomSeed = Int where 0 <= it < 100_000
 
 // Ten minutes isn't right for about one morning in a hundred.
-test "any morning can be won, by thinking far enough ahead" (seed: UsualSeed) {
+test "any usual morning can be won, by thinking far enough ahead" (seed: RandomSeed) {
   expect List.filled_by(40, less => 40 - less).any(minutes => is_spotless(seed, minutes))
 }

@@ -11,4 +11,6 @@ test "he wins each of the first hundred mornings on the quiet and usual shifts" 
 }
 
 // Dealing is only quick if he seldom has to ask for another morning.
-test "he wins nearly all of them on the rush shift" { expect rounds_won_of_a_hundred(:rush) >= 90 }
+test "he wins nearly all of the first hundred mornings on the rush shift" {
+  expect rounds_won_of_a_hundred(:rush) >= 90
+}

@@ -1,4 +1,5 @@
 import ./balance
+import ./errands
 import ./samples { pair_of }
 
 // The visits of the porter in balance.tests, noted down as he makes them.
@@ -7,7 +8,7 @@ fn noted_round(start: Morning, stops: [(Room, Hand?)]) -> List<Visit> {
   for (room, used) in stops {
     hand = used else continue
     route = today.porter.route_to(room)
-    for direction in route { today.walk(direction) }
+    errands.go(edit today, room)
     (leaves, takes) = (today.pairs.pair_at(:hand(hand)), today.pairs.pair_at(:mat(room)))
     today.use_hand(hand)
     visits.push(Visit { route, hand, room, time: today.now, leaves, takes })

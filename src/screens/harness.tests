@@ -3,7 +3,7 @@
 import extra/term_ui as ui
 import extra/tui
 import ../app { App }
-import ../controls { walking_keys }
+import ../errands
 import ../hotel { Room }
 import ../samples { Minutes }
 import ../shifts { Shift }
@@ -37,9 +37,7 @@ pub fn Game.frame_after(edit self, keys: Str) -> tui.Frame {
 // Returns the text on the screen after these keys are typed.
 pub fn Game.press(edit self, keys: Str) -> Text { @frame_after(keys).text() }
 
-pub fn Game.go(edit self, room: Room) -> Text {
-  @press(@state.today.porter.route_to(room).map(step => "{walking_keys(step).1}").join(""))
-}
+pub fn Game.go(edit self, room: Room) -> Text { @press(errands.keys_to(@state.today, room)) }
 
 pub fn Game.resize(edit self, size: (Int, Int)) -> Text {
   @session.resize(size)

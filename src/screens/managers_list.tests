@@ -1,5 +1,6 @@
 // The manager's list, which takes the place of the corridors at the gong.
 import ../balance
+import ../errands
 import ../overheard
 import ../report { Report }
 import ../shifts { Shift }
@@ -82,7 +83,7 @@ test "the head porter can be beaten" {
   is_beaten = List.filled_by(20, number => u32(number)).any(seed => {
     var game = Game.new(seed)
     for (room, hand) in balance.winning_round(seed) {
-      for direction in game.state.today.porter.route_to(room) { game.state.walk(direction) }
+      errands.go_as_player(edit game.state, room)
       if hand is some(used) { game.state.use_hand(used) }
     }
 
