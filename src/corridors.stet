@@ -1,7 +1,7 @@
 // The main screen: the hotel, the pairs within reach, the guest book, and what the guests have been
 // up to.
 import extra/term_ui as ui
-import extra/tui { Run, Style }
+import extra/tui { Run }
 import ./app { App }
 import ./book { guests_per_page }
 import ./cutaway
@@ -87,11 +87,7 @@ fn place_line(state: App, title: Str, place: Place) {
     run(title.pad_end(11)),
   ]
   if found is some(pair) {
-    shoes = state.today.book.shoes(pair)
-    runs.push(run(look.shape(shoes.style), look.on_mat(shoes.style)))
-    runs.push(run(" {shoes.at_a_glance()}, "))
-    runs.push(run("{shoes.wear.words}, ", Style { color: look.wear_color }))
-    runs.push(run("{shoes.mud.words} ", Style { color: look.mud_color }))
+    runs.extend(look.description(state.today.book.shoes(pair)))
     if state.chalk_marks.get(pair) is some(room) {
       runs.push(run("→{door_number(room)}", look.chalk))
     }

@@ -1,6 +1,6 @@
 // The width, colors and symbols that the screens share.
 import extra/tui { Color, Run, Style }
-import ./shoes
+import ./shoes { Shoes }
 
 pub const screen_columns = 80
 
@@ -39,3 +39,13 @@ pub fn on_mat(style: shoes.Style) -> Style {
 }
 
 pub fn run(take text: Text, style: Style = plain) -> Run { Run { text, style } }
+
+// All that can be seen of a pair that's within reach.
+pub fn description(pair: Shoes) -> List<Run> {
+  [
+    run(shape(pair.style), on_mat(pair.style)),
+    run(" {pair.at_a_glance()}, "),
+    run("{pair.wear.words}, ", Style { color: wear_color }),
+    run("{pair.mud.words} ", Style { color: mud_color }),
+  ]
+}
